@@ -1,0 +1,1 @@
+fn main() { Console.print("Cut Your Own Sail") }
