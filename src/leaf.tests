@@ -1,11 +1,5 @@
 import random
-import ./grid { square_named }
-
-fn square(name: Str) -> Square { square_named(name) else panic("no such square") }
-
-fn edge_at(name: Str, side: Side) -> Edge {
-  border(square(name), side)?.edge else panic("no such edge")
-}
+import ./helpers { edge_at, square }
 
 fn whole_grid(thickness: Thickness) -> Leaf { Leaf([thickness; edge_count]) }
 

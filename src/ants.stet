@@ -1,0 +1,75 @@
+// The two teams, and how their ants get about on a leaf.
+import ./grid { Side, Square, is_stem, middle_row, square_at, stem_length }
+import ./leaf { Leaf, step }
+
+pub const steps_per_turn = 3
+
+pub table Team | title: Str {
+  red          | "Red"
+  black        | "Black"
+}
+
+pub fn Team.rival(self) -> Team {
+  match self {
+    :red => :black
+    :black => :red
+  }
+}
+
+// No initial is also a column's letter.
+pub table Ant | team: Team | title: Str | initial: Str {
+  pip         | :red       | "Pip"      | "P"
+  quill       | :red       | "Quill"    | "Q"
+  yara        | :black     | "Yara"     | "Y"
+  zed         | :black     | "Zed"      | "Z"
+}
+
+// An ant who has left the leaf is back on the stem at the start of the turn that she holds.
+pub type Place = on(Square) | homeward(back: Int) | fallen(back: Int)
+
+// Where each ant is, in the order of `Ant.all`.
+pub type Places = [Place; 4]
+
+pub fn ant_on(places: Places, square: Square) -> Ant? {
+  Ant.all.first_where(ant => places[Int(ant)] == :on(square))
+}
+
+// Returns the free square of the stem that's farthest into the leaf.
+pub fn free_stem_square(places: Places) -> Square {
+  claim is_stem(result) and every ant: Ant { places[Int(ant)] != :on(result) }
+
+  for column in reverse 0..stem_length {
+    if square_at(column, middle_row) is some(square) and ant_on(places, square) is none {
+      return square
+    }
+  }
+
+  panic("the stem has more squares than there are ants")
+}
+
+// Returns the squares where an ant can end this turn's walk, nearest first and starting with her
+// own.
+pub fn destinations(leaf: Leaf, places: Places, ant: Ant) -> List<Square> {
+  :on(start) = places[Int(ant)] else return []
+  var reached: List<Square> = [start], explored = 0
+  for _ in 0..steps_per_turn {
+    frontier_end = reached.size
+    for at in explored..frontier_end {
+      for side in Side.all {
+        next = step(leaf.edges, reached[at], side) else continue
+        if not reached.has(next) and can_pass(places, ant, next) { reached.push(next) }
+      }
+    }
+
+    explored = frontier_end
+  }
+
+  reached.filter(square => square == start or ant_on(places, square) is none)
+}
+
+// A rival bars the way, except on the stem, where she could otherwise trap an ant who has come
+// back.
+fn can_pass(places: Places, walker: Ant, square: Square) -> Bool {
+  other = ant_on(places, square) else return true
+  other.team == walker.team or is_stem(square)
+}
