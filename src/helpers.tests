@@ -1,4 +1,7 @@
 // Lets tests name squares and edges as a player would.
+import random
+import ./ants { Ant }
+import ./game { Action, Game, Move }
 import ./grid { Edge, Side, Square, border, edge_count, square_named }
 import ./leaf { Edges, Leaf }
 
@@ -19,3 +22,39 @@ pub fn leaf_cut_at(cuts: Str) -> Leaf {
 
   Leaf(edges)
 }
+
+// Reads a move such as "pip d2 up", "pip d2" or "rest".
+pub fn move(text: Str) -> Move {
+  words = text.words().list()
+  if words == ["rest"] { return :rest }
+  ant = Ant.from_name(words[0]) else panic("no such ant")
+  bite: Side? = if words.size > 2 {
+    Side.from_name(words[2]) else panic("no such side")
+  } else {
+    none
+  }
+
+  :act(Action { ant, to: square(words[1]), bite })
+}
+
+// Plays moves such as "pip e1, rest" on a leaf from `leaf_cut_at`. Pip starts on e4, Yara on d4,
+// Zed on c4 and Quill on b4.
+pub fn played(cuts: Str, moves: Str) -> Game {
+  var game = Game(leaf_cut_at(cuts))
+  for text in moves.split(',') {
+    if not text.is_blank() { _ = game.play(move(text)) }
+  }
+
+  game
+}
+
+// Most random moves are bites, so pieces of every kind come free.
+pub fn random_move(game: Game, edit rng: random.Rng) -> Move {
+  rng.choice(game.moves()) else panic("the game is over")
+}
+
+// These cuts leave the six cells from a1 to c2 hanging by the right side of c1.
+pub const six_cells = "a2 down, b2 down, c2 down, c2 right"
+
+// And these leave a3 on that piece too, which is a cell too many for one ant.
+pub const seven_cells = "a3 down, a3 right, b2 down, c2 down, c2 right"

@@ -1,0 +1,110 @@
+import random
+import ./growth
+import ./helpers { move, played, random_move, seven_cells, six_cells, square }
+
+fn Game.tally(self) -> (Int, Int, Int) { (@score(:red), @score(:black), @dropped_count()) }
+
+fn Game.load(self, ant: Ant, turn: Turn) -> Int {
+  @fates.count(fate => fate == :carried(ant, turn))
+}
+
+test "an ant carries six cells home, and is back after missing two turns" {
+  var game = played(six_cells, "pip d2, rest, pip c1 right")
+  expect game.tally() == (6, 0, 0)
+  for _ in 0..5 {
+    expect game.place(:pip) == :homeward(8)
+    _ = game.play(:rest)
+  }
+
+  expect game.mover() == :red and game.place(:pip) == :on(square("e4"))
+}
+
+test "seven cells drop with her, and she misses six turns" {
+  var game = played(seven_cells, "pip d2, rest, pip c1 right")
+  expect game.tally() == (0, 0, 7)
+  for _ in 0..13 {
+    expect game.place(:pip) == :fallen(16)
+    _ = game.play(:rest)
+  }
+
+  expect game.place(:pip) == :on(square("e4"))
+}
+
+test "a piece with no rider drops, and the biter stays" {
+  game = played(six_cells, "pip d2, rest, pip d1 left")
+  expect game.tally() == (0, 0, 6) and game.place(:pip) == :on(square("d1"))
+}
+
+test "a piece goes to its rider, whoever bites it free" {
+  game = played(six_cells, "pip d2, rest, pip c1, yara d1 left")
+  expect game.tally() == (6, 0, 0) and game.place(:pip) == :homeward(8)
+}
+
+test "rivals lift together, and the biter gets the odd cell" {
+  expect played(seven_cells, "pip d2, rest, pip b1, yara d1, rest, yara c1 right").tally()
+    == (3, 4, 0)
+  expect played(seven_cells, "pip e1, yara d1, rest, yara b1, pip c1 right").tally() == (4, 3, 0)
+}
+
+test "two ants carry twelve cells, but not thirteen" {
+  moves = "pip g3, rest, pip h1, rest, quill e4, rest, quill g3, rest, quill g1 left"
+  outline = "g2 left, h2 down, i2 down, j2 down, k2 down"
+  expect played("{outline}, l2 down", "{moves}, rest, quill g2 down").tally() == (12, 0, 0)
+  expect played("{outline}, l3 down, l3 left", "{moves}, rest, quill g2 down").tally() == (0, 0, 13)
+}
+
+test "each wrong move is refused for its own reason" {
+  game = played("e3 up, e3 left, e3 right, e3 down", "")
+  expect game.refusal(move("zed c3")) == :not_your_ant
+  expect game.refusal(move("pip e3")) == :no_leaf
+  expect game.refusal(move("pip d4")) == :occupied
+  expect game.refusal(move("pip i4")) == :out_of_reach
+  expect game.refusal(move("pip e4 up")) == :nothing_to_bite
+  expect game.refusal(move("pip e7 down")) == :nothing_to_bite
+  expect game.refusal(move("pip e4 left")) == :stem_too_tough
+  expect played(six_cells, "pip d2, rest, pip c1 right, rest").refusal(move("pip e4")) == :away
+}
+
+test "the game ends at dusk" {
+  expect not played("", "rest,".repeat(2 * rounds - 1)).is_over()
+  expect played("", "rest,".repeat(2 * rounds)).refusal(:rest) == :game_over
+}
+
+test "the game ends when the stem is bare" {
+  around = ["a4", "b4", "c4", "d4", "e4"].map(name => "{name} up, {name} down").join(",")
+  game = played(around, "pip e4 right")
+  expect game.is_over() and game.tally() == (0, 0, 79)
+}
+
+test "the listed moves are just those that aren't refused" (seed: u32, turns: Turn) {
+  var rng = random.new(seed), game = Game(growth.grow(seed))
+  while game.turn < turns and not game.is_over() { _ = game.play(random_move(game, edit rng)) }
+  listed = game.moves()
+  expect listed.has(:rest) == (game.refusal(:rest) is none)
+  for ant in Ant.all {
+    for to in 0..square_count {
+      bites: List<Side?> = [none, :up, :right, :down, :left]
+      for bite in bites {
+        candidate = Move.act(Action { ant, to, bite })
+        expect listed.has(candidate) == (game.refusal(candidate) is none)
+      }
+    }
+  }
+}
+
+test "random games account for every cell, and share each piece evenly" (seed: u32) {
+  var rng = random.new(seed), game = Game(growth.grow(seed))
+  cells = game.attached_count()
+  while not game.is_over() {
+    turn = game.turn
+    freed = game.play(random_move(game, edit rng))
+    (red, black, dropped) = game.tally()
+    expect game.attached_count() + red + black + dropped == cells
+    if freed is some(piece) and piece.is_carried() {
+      loads = piece.riders.map(ant => game.load(ant, turn))
+      even = piece.cells.size / piece.riders.size
+      expect loads.sum() == piece.cells.size
+      expect loads.all(load => 1 <= load <= 6 and even <= load <= even + 1)
+    }
+  }
+}
