@@ -1,7 +1,7 @@
 // The rules of play: whose turn it is, which moves are allowed, and what becomes of a freed piece.
 import ./ants { Ant, Place, Places, Team, ant_on, destinations, free_stem_square }
-import ./grid { Side, Square, border, is_stem, square_count }
-import ./leaf { Leaf, step }
+import ./grid { Edge, Side, Square, border, is_stem, square_count }
+import ./leaf { Leaf, is_connected, step }
 
 // The most cells that one ant can carry.
 pub const strength = 6
@@ -52,9 +52,31 @@ pub type Game {
   pub readonly places: Places,
   pub readonly turn: Turn,
 }
+  // A cell counts as attached exactly as long as it's connected to the stem.
+  claim every square: Square {
+    (@fates[square] == :attached) == (is_connected(@leaf.edges, square) and not is_stem(square))
+  }
+  // No ant stands on thin air, or on another ant.
+  claim every ant: Ant {
+    if @places[Int(ant)] is :on(square) { @leaf.holds(square) }
+  }
+  claim are_apart(@places)
+
+spec fn are_apart(places: Places) -> Bool {
+  every one: Ant {
+    every other: Ant {
+      if one != other and places[Int(one)] is :on(_) { places[Int(one)] != places[Int(other)] }
+    }
+  }
+}
 
 // The ants start on the stem. Red moves first, so Black has the two middle places in the line.
 pub fn Game.new(leaf: Leaf) -> Game {
+  claim every square: Square {
+    result.fates[square]
+      == if leaf.holds(square) and not is_stem(square) { some(Fate.attached) } else { none }
+  }
+
   var fates: Fates = [none; square_count]
   for square in 0..square_count {
     if leaf.holds(square) and not is_stem(square) { fates[square] = :attached }
@@ -112,8 +134,77 @@ pub fn Game.moves(self) -> List<Move> {
   moves
 }
 
+// The square has lost its last connection to the stem between these two positions.
+pub spec fn came_free(before: Game, after: Game, square: Square) -> Bool {
+  is_connected(before.leaf.edges, square) and not is_connected(after.leaf.edges, square)
+}
+
+// Where an ant is once the move's walk is done, and before its bite.
+pub spec fn walked(game: Game, move: Move, ant: Ant) -> Place {
+  if move is :act(action) and action.ant == ant { :on(action.to) } else { game.places[Int(ant)] }
+}
+
+pub spec fn bites(move: Move, edge: Edge) -> Bool {
+  move is :act(action) and action.bite is some(side) and border(action.to, side)?.edge == edge
+}
+
 // Plays one turn, and returns the piece that it set free, if any.
 pub fn Game.play(edit self, move: Move) -> Piece? {
+  claim fails == ((old self).refusal(move) is not none)
+  claim if fails { identical(self, old self) } else { @turn == old @turn + 1 }
+
+  // A bite thins its own edge by one, and nothing else changes an edge.
+  claim if succeeds {
+    every edge: Edge {
+      @leaf.edges[edge] == (old @leaf).edges[edge] - Int(bites(move, edge))
+    }
+  }
+
+  // A cell's fate is decided once, as it comes free.
+  claim every square: Square {
+    if came_free(old self, self, square) {
+      (old @fates)[square] == :attached and @fates[square] is some(:carried(_, _) | :dropped)
+    } else {
+      @fates[square] == (old @fates)[square]
+    }
+  }
+
+  // The piece is the cells that came free, and its riders are the ants on them, each listed once.
+  claim if succeeds {
+    every square: Square {
+      came_free(old self, self, square) == (result is some(piece) and piece.cells.has(square))
+    }
+  }
+
+  claim if succeeds and result is some(piece) {
+    (every at in 1..piece.cells.size { piece.cells[at - 1] < piece.cells[at] })
+      and (every ant: Ant {
+        piece.riders.count_of(ant)
+          == Int(walked(old self, move, ant) is :on(square) and piece.cells.has(square))
+      })
+  }
+
+  // Its riders carry it home if it's no more than six cells each, and otherwise drop with it.
+  claim if succeeds and result is some(piece) {
+    if piece.cells.size <= 6 * piece.riders.size {
+      (every cell in piece.cells {
+        @fates[cell] is some(:carried(ant, _)) and piece.riders.has(ant)
+      }) and (every ant in piece.riders { @place(ant) is :homeward(_) })
+    } else {
+      (every cell in piece.cells { @fates[cell] == :dropped })
+        and (every ant in piece.riders { @place(ant) is :fallen(_) })
+    }
+  }
+
+  // Any other ant on the leaf stays where she is.
+  claim if succeeds {
+    every ant: Ant {
+      if walked(old self, move, ant) is :on(square) and not came_free(old self, self, square) {
+        @place(ant) == :on(square)
+      }
+    }
+  }
+
   if @refusal(move) is some(reason) { fail reason }
 
   var freed: Piece? = none
@@ -151,12 +242,40 @@ table pecking_order(biter: Ant) -> [Ant; 4] {
 }
 
 fn riders_of(cells: [Square], places: Places, biter: Ant) -> List<Ant> {
+  claim every ant: Ant {
+    result.count_of(ant) == Int(places[Int(ant)] is :on(square) and cells.has(square))
+  }
+
   pecking_order(biter).filter(ant => places[Int(ant)] is :on(square) and cells.has(square))
+}
+
+spec fn is_settled(fate: Fate?, piece: Piece) -> Bool {
+  if piece.is_carried() {
+    fate is some(:carried(ant, _)) and piece.riders.has(ant)
+  } else {
+    fate == :dropped
+  }
 }
 
 // Riders tear a piece into even runs of cells, so that each has a sail of her own.
 fn settle_cells(edit fates: Fates, piece: Piece, turn: Turn) {
+  claim every square: Square {
+    if piece.cells.has(square) {
+      is_settled(fates[square], piece)
+    } else {
+      fates[square] == (old fates)[square]
+    }
+  }
+
   for at, cell in piece.cells {
+    invariant every square: Square {
+      if piece.cells[..at].has(square) {
+        is_settled(fates[square], piece)
+      } else {
+        fates[square] == (old fates)[square]
+      }
+    }
+
     fates[cell] = if piece.is_carried() {
       :carried(piece.riders[at * piece.riders.size / piece.cells.size], turn)
     } else {
@@ -165,7 +284,23 @@ fn settle_cells(edit fates: Fates, piece: Piece, turn: Turn) {
   }
 }
 
+spec fn has_left(place: Place, piece: Piece, turn: Turn) -> Bool {
+  if piece.is_carried() {
+    place is :homeward(back) and back > turn + 1
+  } else {
+    place is :fallen(back) and back > turn + 1
+  }
+}
+
 fn send_away(edit places: Places, piece: Piece, turn: Turn) {
+  claim every ant: Ant {
+    if piece.riders.has(ant) {
+      has_left(places[Int(ant)], piece, turn)
+    } else {
+      places[Int(ant)] == (old places)[Int(ant)]
+    }
+  }
+
   for ant in piece.riders {
     next_own_turn = turn + if ant.team == team_on(turn) { 2 } else { 1 }
     places[Int(ant)] = if piece.is_carried() {
@@ -177,9 +312,30 @@ fn send_away(edit places: Places, piece: Piece, turn: Turn) {
 }
 
 fn bring_back(edit places: Places, turn: Turn) {
+  proved require are_apart(places)
+  claim are_apart(places)
+  claim every ant: Ant {
+    if (old places)[Int(ant)] is :homeward(back) | :fallen(back) and back <= turn {
+      places[Int(ant)] is :on(square) and is_stem(square)
+    } else {
+      places[Int(ant)] == (old places)[Int(ant)]
+    }
+  }
+
   for ant in Ant.all {
     if places[Int(ant)] is :homeward(back) | :fallen(back) and back <= turn {
       places[Int(ant)] = :on(free_stem_square(places))
     }
   }
+}
+
+// Every cell is in just one of the four counts, and no turn changes how many cells there are.
+pub proof fn every_cell_counts_once(game: Game, move: Move) {
+  require game.refusal(move) is none
+  claim counted(game) == game.fates.count(fate => fate is not none)
+  claim counted(game.after(move)) == counted(game)
+}
+
+spec fn counted(game: Game) -> Int {
+  game.attached_count() + game.score(:red) + game.score(:black) + game.dropped_count()
 }
