@@ -4,7 +4,7 @@ import ./grid { Edge, Side, Square, border, is_stem, square_count }
 import ./leaf { Leaf, is_connected, step }
 
 // The most cells that one ant can carry.
-pub const strength = 6
+pub const strength = 4
 
 // Each team has one turn in a round, and dusk ends the game after the last.
 pub const rounds = 30
@@ -184,9 +184,9 @@ pub fn Game.play(edit self, move: Move) -> Piece? {
       })
   }
 
-  // Its riders carry it home if it's no more than six cells each, and otherwise drop with it.
+  // Its riders carry it home if it's no more than four cells each, and otherwise drop with it.
   claim if succeeds and result is some(piece) {
-    if piece.cells.size <= 6 * piece.riders.size {
+    if piece.cells.size <= 4 * piece.riders.size {
       (every cell in piece.cells {
         @fates[cell] is some(:carried(ant, _)) and piece.riders.has(ant)
       }) and (every ant in piece.riders { @place(ant) is :homeward(_) })

@@ -1,6 +1,6 @@
 import random
 import ./growth
-import ./helpers { move, played, random_move, seven_cells, six_cells, square }
+import ./helpers { move, played, random_move, five_cells, four_cells, square }
 
 fn Game.tally(self) -> (Int, Int, Int) { (@score(:red), @score(:black), @dropped_count()) }
 
@@ -8,9 +8,9 @@ fn Game.load(self, ant: Ant, turn: Turn) -> Int {
   @fates.count(fate => fate == :carried(ant, turn))
 }
 
-test "an ant carries six cells home, and is back after missing two turns" {
-  var game = played(six_cells, "pip d2, rest, pip c1 right")
-  expect game.tally() == (6, 0, 0)
+test "an ant carries four cells home, and is back after missing two turns" {
+  var game = played(four_cells, "pip d2, rest, pip c1 right")
+  expect game.tally() == (4, 0, 0)
   for _ in 0..5 {
     expect game.place(:pip) == :homeward(8)
     _ = game.play(:rest)
@@ -19,9 +19,9 @@ test "an ant carries six cells home, and is back after missing two turns" {
   expect game.mover() == :red and game.place(:pip) == :on(square("e4"))
 }
 
-test "seven cells drop with her, and she misses six turns" {
-  var game = played(seven_cells, "pip d2, rest, pip c1 right")
-  expect game.tally() == (0, 0, 7)
+test "five cells drop with her, and she misses six turns" {
+  var game = played(five_cells, "pip d2, rest, pip c1 right")
+  expect game.tally() == (0, 0, 5)
   for _ in 0..13 {
     expect game.place(:pip) == :fallen(16)
     _ = game.play(:rest)
@@ -31,26 +31,26 @@ test "seven cells drop with her, and she misses six turns" {
 }
 
 test "a piece with no rider drops, and the biter stays" {
-  game = played(six_cells, "pip d2, rest, pip d1 left")
-  expect game.tally() == (0, 0, 6) and game.place(:pip) == :on(square("d1"))
+  game = played(four_cells, "pip d2, rest, pip d1 left")
+  expect game.tally() == (0, 0, 4) and game.place(:pip) == :on(square("d1"))
 }
 
 test "a piece goes to its rider, whoever bites it free" {
-  game = played(six_cells, "pip d2, rest, pip c1, yara d1 left")
-  expect game.tally() == (6, 0, 0) and game.place(:pip) == :homeward(8)
+  game = played(four_cells, "pip d2, rest, pip c1, yara d1 left")
+  expect game.tally() == (4, 0, 0) and game.place(:pip) == :homeward(8)
 }
 
 test "rivals lift together, and the biter gets the odd cell" {
-  expect played(seven_cells, "pip d2, rest, pip b1, yara d1, rest, yara c1 right").tally()
-    == (3, 4, 0)
-  expect played(seven_cells, "pip e1, yara d1, rest, yara b1, pip c1 right").tally() == (4, 3, 0)
+  expect played(five_cells, "pip d2, rest, pip b1, yara d1, rest, yara c1 right").tally()
+    == (2, 3, 0)
+  expect played(five_cells, "pip e1, yara d1, rest, yara b1, pip c1 right").tally() == (3, 2, 0)
 }
 
-test "two ants carry twelve cells, but not thirteen" {
+test "two ants carry eight cells, but not nine" {
   moves = "pip g3, rest, pip h1, rest, quill e4, rest, quill g3, rest, quill g1 left"
-  outline = "g2 left, h2 down, i2 down, j2 down, k2 down"
-  expect played("{outline}, l2 down", "{moves}, rest, quill g2 down").tally() == (12, 0, 0)
-  expect played("{outline}, l3 down, l3 left", "{moves}, rest, quill g2 down").tally() == (0, 0, 13)
+  outline = "g2 left, h2 down, i2 down, j2 down, j2 right"
+  expect played("{outline}, j1 right", "{moves}, rest, quill g2 down").tally() == (8, 0, 0)
+  expect played("{outline}, k1 down, k1 right", "{moves}, rest, quill g2 down").tally() == (0, 0, 9)
 }
 
 test "each wrong move is refused for its own reason" {
@@ -62,7 +62,7 @@ test "each wrong move is refused for its own reason" {
   expect game.refusal(move("pip e4 up")) == :nothing_to_bite
   expect game.refusal(move("pip e7 down")) == :nothing_to_bite
   expect game.refusal(move("pip e4 left")) == :stem_too_tough
-  expect played(six_cells, "pip d2, rest, pip c1 right, rest").refusal(move("pip e4")) == :away
+  expect played(four_cells, "pip d2, rest, pip c1 right, rest").refusal(move("pip e4")) == :away
 }
 
 test "the game ends at dusk" {
@@ -104,7 +104,7 @@ test "random games account for every cell, and share each piece evenly" (seed: u
       loads = piece.riders.map(ant => game.load(ant, turn))
       even = piece.cells.size / piece.riders.size
       expect loads.sum() == piece.cells.size
-      expect loads.all(load => 1 <= load <= 6 and even <= load <= even + 1)
+      expect loads.all(load => 1 <= load <= 4 and even <= load <= even + 1)
     }
   }
 }

@@ -53,8 +53,8 @@ pub fn random_move(game: Game, edit rng: random.Rng) -> Move {
   rng.choice(game.moves()) else panic("the game is over")
 }
 
-// These cuts leave the six cells from a1 to c2 hanging by the right side of c1.
-pub const six_cells = "a2 down, b2 down, c2 down, c2 right"
+// These cuts leave the four cells from b1 to c2 hanging by the right side of c1.
+pub const four_cells = "b1 left, b2 left, b2 down, c2 down, c2 right"
 
-// And these leave a3 on that piece too, which is a cell too many for one ant.
-pub const seven_cells = "a3 down, a3 right, b2 down, c2 down, c2 right"
+// And these leave a1 on that piece too, which is a cell too many for one ant.
+pub const five_cells = "a1 down, b2 left, b2 down, c2 down, c2 right"

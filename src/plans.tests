@@ -1,15 +1,15 @@
 import ./growth
-import ./helpers { edge_at, leaf_cut_at, six_cells, square }
+import ./helpers { edge_at, leaf_cut_at, four_cells, square }
 
 test "a half-cut piece is found, with the edge that still holds it" {
-  cells = ["a1", "a2", "b1", "b2", "c1", "c2"].map(square)
-  expect find(leaf_cut_at(six_cells), 6).has(Plan { cells, outline: [edge_at("c1", :right)] })
+  cells = ["b1", "b2", "c1", "c2"].map(square)
+  expect find(leaf_cut_at(four_cells), 4).has(Plan { cells, outline: [edge_at("c1", :right)] })
 }
 
 test "biting through a plan's outline frees it, in the bites that it says" (seed: u32) {
   grown = growth.grow(seed)
-  plans = find(grown, 12)
-  expect plans.any(plan => plan.cells.size == 6) and plans.all(plan => plan.cells.size <= 12)
+  plans = find(grown, 8)
+  expect plans.any(plan => plan.cells.size == 4) and plans.all(plan => plan.cells.size <= 8)
   for plan in plans {
     var bitten = copy grown, bites = 0
     for edge in plan.outline {
