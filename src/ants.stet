@@ -24,6 +24,13 @@ pub table Ant | team: Team | title: Str | initial: Str {
   zed         | :black     | "Zed"      | "Z"
 }
 
+pub fn Team.members(self) -> [Ant; 2] {
+  match self {
+    :red => [:pip, :quill]
+    :black => [:yara, :zed]
+  }
+}
+
 // An ant who has left the leaf is back on the stem at the start of the turn that she holds.
 pub type Place = on(Square) | homeward(back: Int) | fallen(back: Int)
 

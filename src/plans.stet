@@ -4,12 +4,15 @@ import ./grid { Edge, Side, Square, border, is_stem, square_count }
 import ./leaf { Leaf, step }
 
 // A piece, and the uncut edges that still hold it.
-pub data Plan { cells: List<Square>, outline: List<Edge> }
+pub data Plan { cells: List<Square>, outline: List<Door> }
+
+// An edge of a piece's outline, and the cell on its inner side.
+pub data Door { edge: Edge, cell: Square }
 
 // Returns the bites that would free the piece, or none if part of it has gone.
 pub fn Plan.bites_left(self, leaf: Leaf) -> Int? {
   if not @cells.all(cell => leaf.holds(cell)) { return none }
-  @outline.sum(edge => Int(leaf.edges[edge]))
+  @outline.sum(door => Int(leaf.edges[door.edge]))
 }
 
 // A piece isn't worth a thought if it takes this many more bites than it has cells.
@@ -62,12 +65,12 @@ fn Patch.extensions(self, leaf: Leaf) -> List<Patch> {
 }
 
 fn Patch.plan(self, leaf: Leaf) -> Plan {
-  var outline = List<Edge>()
+  var outline = List<Door>()
   for cell in @cells {
     for side in Side.all {
       shared = border(cell, side) else continue
       if leaf.edges[shared.edge] > 0 and not @cells.has(shared.neighbor) {
-        outline.push(shared.edge)
+        outline.push(Door { edge: shared.edge, cell })
       }
     }
   }

@@ -3,7 +3,8 @@ import ./helpers { edge_at, leaf_cut_at, four_cells, square }
 
 test "a half-cut piece is found, with the edge that still holds it" {
   cells = ["b1", "b2", "c1", "c2"].map(square)
-  expect find(leaf_cut_at(four_cells), 4).has(Plan { cells, outline: [edge_at("c1", :right)] })
+  door = Door { edge: edge_at("c1", :right), cell: square("c1") }
+  expect find(leaf_cut_at(four_cells), 4).has(Plan { cells, outline: [door] })
 }
 
 test "biting through a plan's outline frees it, in the bites that it says" (seed: u32) {
@@ -12,9 +13,9 @@ test "biting through a plan's outline frees it, in the bites that it says" (seed
   expect plans.any(plan => plan.cells.size == 4) and plans.all(plan => plan.cells.size <= 8)
   for plan in plans {
     var bitten = copy grown, bites = 0
-    for edge in plan.outline {
-      while bitten.edges[edge] > 0 {
-        _ = bitten.bite(edge)
+    for door in plan.outline {
+      while bitten.edges[door.edge] > 0 {
+        _ = bitten.bite(door.edge)
         bites += 1
       }
     }

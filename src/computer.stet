@@ -1,0 +1,121 @@
+// Chooses the computer's move, by an alpha-beta search of the most promising few at each turn.
+import ./ants { Ant, Team }
+import ./game { Game, Move, strength }
+import ./outlook
+import ./plans { Plan }
+
+// `depth` is the turns that it looks ahead, and `width` the moves that it follows up at the first.
+pub table Level | depth: Int | width: Int | wariness: F64 {
+  easy          | 1          | 1          | 0.0
+  normal        | 2          | 12         | 0.8
+  hard          | 4          | 12         | 0.8
+}
+
+// The moves that are followed up at each later turn.
+const reply_width = 4
+
+// How much a move's worth at a glance counts, beside what the search foresees. Without it, the
+// computer puts off a steal that seems to keep, and the rival escapes by a move it didn't follow
+// up.
+const haste = 0.5
+
+pub fn choose(game: Game, level: Level) -> Move {
+  require not game.is_over()
+  claim game.refusal(result) is none
+
+  // None of the mover's ants falls. Resting is harmless, so there's always such a move.
+  claim if game.after(result) returns next {
+    every ant: Ant {
+      if ant.team == game.mover() and game.place(ant) is :on(_) {
+        next.place(ant) is not :fallen(_)
+      }
+    }
+  }
+
+  search = Search { team: game.mover(), level, plans: plans.find(game.leaf, 2 * strength) }
+  var best = Move.rest, best_worth = -F64.infinity()
+  for option in search.options(game, level.width) {
+    invariant if game.refusal(best) returns reason { reason is none }
+    invariant if game.after(best) returns next { not drops_own_ant(game, next) }
+
+    in_hand = haste * option.worth
+    to_beat = best_worth - in_hand
+    foreseen = search.foresee(option, level.depth - 1, to_beat, F64.infinity())
+    if foreseen > to_beat {
+      best = option.move
+      best_worth = in_hand + foreseen
+    }
+  }
+
+  best
+}
+
+fn drops_own_ant(before: Game, after: Game) -> Bool {
+  before.mover()
+    .members()
+    .any(ant => before.place(ant) is :on(_) and after.place(ant) is :fallen(_))
+}
+
+// Every worth in a search is as `team` sees it.
+type Search { team: Team, level: Level, plans: List<Plan> }
+
+// A move, the game that it leads to, and what that seems to be worth at a glance.
+type Option { move: Move, next: Game, worth: F64 }
+
+// Returns the moves that look best for the mover, best first. A rival may give up her own ant to
+// bring down ours, so only our own moves have to be harmless.
+fn Search.options(self, game: Game, width: Int) -> List<Option> {
+  claim every option in result {
+    if game.refusal(option.move) returns reason { reason is none }
+  }
+
+  claim if game.mover() == @team {
+    every option in result {
+      if game.after(option.move) returns next { not drops_own_ant(game, next) }
+    }
+  }
+
+  is_ours = game.mover() == @team
+  var options = List<Option>()
+  for move in game.moves() {
+    invariant every option in options {
+      if game.refusal(option.move) returns reason { reason is none }
+    }
+
+    invariant if is_ours {
+      every option in options {
+        if game.after(option.move) returns next { not drops_own_ant(game, next) }
+      }
+    }
+
+    next = game.after(move) catch _ { panic("a listed move was refused") }
+    if is_ours and drops_own_ant(game, next) { continue }
+    worth = outlook.worth(next, @team, @plans, @level.wariness)
+    at = options.partition_point(other => if is_ours {
+      other.worth >= worth
+    } else {
+      other.worth <= worth
+    })
+
+    if at < width {
+      options.insert(at, Option { move, next, worth })
+      options.truncate(width)
+    }
+  }
+
+  options
+}
+
+// Returns what an option is worth after `depth` more turns, or else the bound that it's beyond.
+fn Search.foresee(self, option: Option, depth: Int, floor: F64, ceiling: F64) -> F64 {
+  if depth == 0 or option.next.is_over() { return option.worth }
+  is_ours = option.next.mover() == @team
+  var low = floor, high = ceiling
+  for reply in @options(option.next, reply_width) {
+    worth = @foresee(reply, depth - 1, low, high)
+    if is_ours { low = max(low, worth) } else { high = min(high, worth) }
+    if low >= high { break }
+  }
+
+  if is_ours { low } else { high }
+}

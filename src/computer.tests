@@ -1,0 +1,60 @@
+import random
+import ./game { Turn }
+import ./growth
+import ./helpers { four_cells, move, played, random_move }
+
+fn reply(game: Game, level: Level) -> Game { game.after(choose(game, level)) }
+
+test "it steals a piece that Red has left one bite from free" {
+  game = played(four_cells, "rest, yara d2, pip g4")
+  expect reply(game, each(Level.all)).score(:black) == 4
+}
+
+test "it boards a piece that Red is about to carry off, and takes a share" {
+  game = played("{four_cells}, a2 down", "pip e1, yara d2, pip b1")
+  expect reply(game, each(Level.normal, :hard)).score(:black) == 2
+}
+
+test "it bites an overloaded team down" {
+  nine_cells = "a3 down, b3 down, c3 down, c3 right, c2 right"
+  game = played(nine_cells, "pip d2, yara e4, pip b1, yara e2, quill d3, rest, quill c1")
+  next = reply(game, each(Level.normal, :hard))
+  expect next.place(:pip) is :fallen(_) and next.place(:quill) is :fallen(_)
+}
+
+test "it won't drop its own ant, even to win on the spot" {
+  around = ["a4", "b4", "c4", "d4"].map(name => "{name} up, {name} down").join(",")
+  game = played(
+    "{around}, e4 up, e4 down, f3 up, f3 left, f3 right",
+    "pip h4, yara e4, rest, yara f3 down, rest, zed e4, rest, zed g4, rest, zed f4, rest",
+  )
+
+  winning = game.after(move("zed f4 left"))
+  expect winning.is_over() and winning.score(:black) > winning.score(:red)
+  expect winning.place(:zed) is :fallen(_)
+  expect reply(game, each(Level.all)).place(:zed) is not :fallen(_)
+}
+
+test "in any position, no piece drops with its own ant aboard" (
+  seed: u32,
+  turns: Turn,
+  level: Level,
+) {
+  var rng = random.new(seed), game = Game(growth.grow(seed))
+  while game.turn < turns and not game.is_over() { _ = game.play(random_move(game, edit rng)) }
+  if game.is_over() { return }
+  mover = game.mover()
+  freed = game.play(choose(game, level))
+  expect not (freed is some(piece)
+    and not piece.is_carried()
+    and piece.riders.any(ant => ant.team == mover))
+}
+
+test "the easy level gathers a good part of a leaf against a rival who rests" {
+  var game = Game(growth.grow(each(0..3)))
+  while not game.is_over() {
+    _ = game.play(if game.mover() == :red { :rest } else { choose(game, :easy) })
+  }
+
+  expect game.score(:black) >= 18
+}
