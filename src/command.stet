@@ -1,0 +1,63 @@
+// Reads what the player types.
+import ./ants { Ant }
+import ./game { Action, Game, Move, Refusal }
+import ./grid { Side, Square, name_of, square_named }
+
+pub type Command = play(Order) | preview(Order) | hint | look | help | quit
+
+// A move as it's typed. With no square, the ant stays where she is.
+pub type Order = rest | send(ant: Ant, to: Square?, bite: Side?)
+
+pub table Mistake | message: Str {
+  unknown         | "Begin with an ant, as in `p f3 up`, or type `help`."
+  no_order        | "Say where she walks or which side she bites, as in `p f3 up`. To leave, type `quit`."
+  bad_order       | "After the ant, give a square from a1 to l7, a side (up, down, left or right), or both."
+}
+
+pub fn parse(line: Str) -> Command {
+  lowered = line.lower_ascii()
+  words = lowered.words().list()
+  match words {
+    [] | ["look"] => :look
+    ["hint"] => :hint
+    ["help"] | ["?"] => :help
+    ["quit"] => :quit
+    ["try", ..] => :preview(parse_order(words[1..]))
+    else => :play(parse_order(words))
+  }
+}
+
+fn parse_order(words: [Str]) -> Order {
+  if words == ["rest"] { return :rest }
+  first = words.first() else fail Mistake.unknown
+  ant = Ant.all.first_where(each => is_word_for(first, each.name)) else fail Mistake.unknown
+  match words[1..] {
+    [] => fail Mistake.no_order
+    [word] if square_named(word) is some(to) => :send(ant, to, none)
+    [word] => :send(ant, none, parse_side(word))
+    [name, word] => :send(ant, square_named(name) else fail Mistake.bad_order, parse_side(word))
+    else => fail Mistake.bad_order
+  }
+}
+
+fn parse_side(word: Str) -> Side {
+  Side.all.first_where(side => is_word_for(word, side.name)) else fail Mistake.bad_order
+}
+
+// A name may be typed in full, or as its first letter.
+fn is_word_for(word: Str, name: Str) -> Bool { word == name or word == name[..1] }
+
+pub fn Order.move(self, game: Game) -> Move {
+  :send(ant, to, bite) = self else return :rest
+  if to is some(square) { return :act(Action { ant, to: square, bite }) }
+  if ant.team != game.mover() { fail Refusal.not_your_ant }
+  :on(here) = game.place(ant) else fail Refusal.away
+  :act(Action { ant, to: here, bite })
+}
+
+// What a player would type to make this move.
+pub fn spell(move: Move) -> Text {
+  :act(action) = move else return "rest"
+  walk = "{action.ant.name[..1]} {name_of(action.to)}"
+  if action.bite is some(side) { "{walk} {side}" } else { walk }
+}
