@@ -1,6 +1,6 @@
 // The rules of play: whose turn it is, which moves are allowed, and what becomes of a freed piece.
 import ./ants { Ant, Place, Places, Team, ant_on, destinations, free_stem_square }
-import ./grid { Edge, Side, Square, border, is_stem, square_count }
+import ./grid { Border, Edge, Side, Square, border, is_stem, square_count }
 import ./leaf { Leaf, is_connected, step }
 
 // The most cells that one ant can carry.
@@ -25,6 +25,8 @@ pub fn round_of(turn: Int) -> Int { turn / 2 + 1 }
 // An ant walks to a square, which may be her own, and may then bite one of its sides.
 pub data Action { ant: Ant, to: Square, bite: Side? = none }
 pub type Move = rest | act(Action)
+
+pub fn Action.bitten(self) -> Border? { border(@to, try @bite) }
 
 pub type Refusal =
   | game_over
@@ -89,6 +91,17 @@ pub fn Game.new(leaf: Leaf) -> Game {
 
 pub fn Game.mover(self) -> Team { team_on(@turn) }
 pub fn Game.place(self, ant: Ant) -> Place { @places[Int(ant)] }
+
+pub fn Game.has_ant_on_leaf(self, team: Team) -> Bool {
+  team.members().any(ant => @place(ant) is :on(_))
+}
+
+// The cells that an ant set off with on that turn.
+pub fn Game.sail(self, ant: Ant, turn: Turn) -> List<Square> {
+  List
+    .filled_by(square_count, at => Square(at))
+    .filter(square => @fates[square] == :carried(ant, turn))
+}
 
 pub fn Game.score(self, team: Team) -> Int {
   @fates.count(fate => fate is some(:carried(ant, _)) and ant.team == team)
@@ -210,8 +223,8 @@ pub fn Game.play(edit self, move: Move) -> Piece? {
   var freed: Piece? = none
   if move is :act(action) {
     @places[Int(action.ant)] = :on(action.to)
-    if action.bite is some(side) {
-      cells = @leaf.bite(border(action.to, side)?.edge else panic("the bite was allowed"))
+    if action.bitten() is some(shared) {
+      cells = @leaf.bite(shared.edge)
       if not cells.is_empty() {
         piece = Piece { cells, riders: riders_of(cells, @places, action.ant) }
         settle_cells(edit @fates, piece, @turn)

@@ -4,10 +4,6 @@ import ./helpers { move, played, random_move, five_cells, four_cells, square }
 
 fn Game.tally(self) -> (Int, Int, Int) { (@score(:red), @score(:black), @dropped_count()) }
 
-fn Game.load(self, ant: Ant, turn: Turn) -> Int {
-  @fates.count(fate => fate == :carried(ant, turn))
-}
-
 test "an ant carries four cells home, and is back after missing two turns" {
   var game = played(four_cells, "pip d2, rest, pip c1 right")
   expect game.tally() == (4, 0, 0)
@@ -101,7 +97,7 @@ test "random games account for every cell, and share each piece evenly" (seed: u
     (red, black, dropped) = game.tally()
     expect game.attached_count() + red + black + dropped == cells
     if freed is some(piece) and piece.is_carried() {
-      loads = piece.riders.map(ant => game.load(ant, turn))
+      loads = piece.riders.map(ant => game.sail(ant, turn).size)
       even = piece.cells.size / piece.riders.size
       expect loads.sum() == piece.cells.size
       expect loads.all(load => 1 <= load <= 4 and even <= load <= even + 1)

@@ -1,0 +1,51 @@
+import ./growth
+import ./helpers { five_cells, four_cells, move, played }
+
+// What's told of the last of these moves.
+fn told(game: Game, moves: Str) -> List<Text> {
+  var story = Story(game), lines = List<Text>()
+  for text in moves.split(',') { lines = story.play(move(text)) }
+  lines
+}
+
+test "walks, waits and rests" {
+  expect told(played("", ""), "pip e2") == ["Pip walks to e2."]
+  expect told(played("", ""), "pip e4") == ["Pip waits at e4."]
+  expect told(played("", ""), "rest, rest") == ["Black rests."]
+}
+
+test "the midrib takes three bites" {
+  game = Game(growth.grow(1))
+  expect told(game, "pip f4 left")
+    == ["Pip walks to f4 and gnaws the vein at f4-e4 (2 bites to go)."]
+  expect told(game, "pip f4 left, yara e4 right, pip f4 left") == ["Pip, at f4, cuts f4-e4."]
+}
+
+test "each way that a piece can go" {
+  expect told(played(four_cells, "pip d2, rest"), "pip c1 right")[1..]
+    == ["  Pip hoists a sail of 4 cells, and sets off home."]
+  expect told(played(four_cells, "pip d2, rest"), "pip d1 left")[1..]
+    == ["  Nobody is on the piece, and it flutters to the ground: 4 cells lost."]
+  expect told(played(five_cells, "pip d2, rest"), "pip c1 right")[1..]
+    == ["  Too heavy! A piece of 5 cells drops to the ground, with Pip on it."]
+}
+
+test "boarding a piece that the rival cut is a steal" {
+  game = played(five_cells, "pip e1, yara d1, rest, yara b1")
+  expect told(game, "pip c1 right")[1..] == [
+    "  A piece of 5 cells is torn into sails: 3 for Pip and 2 for Yara.",
+    "  A steal for Black! Red did most of the cutting.",
+  ]
+}
+
+test "finishing the rival's outline is a steal, unless it took as many bites" {
+  game = played("b1 left, b2 left, b2 down", "")
+  expect told(game, "pip d2 left, rest, pip c3 up, yara d1, rest, yara c1 right").last()
+    == "  A steal for Black! Red did most of the cutting."
+  expect told(game, "pip d2 left, yara c3 up, pip e2, yara d1, rest, yara c1 right").size == 2
+}
+
+test "an ant's return is announced" {
+  game = played(four_cells, "pip d2, rest, pip c1 right, rest, rest, rest, rest")
+  expect told(game, "rest") == ["Black rests.", "Pip is back on the stem, at e4."]
+}
