@@ -1,4 +1,5 @@
 import cli
+import ./game { Game }
 import ./growth
 import ./picture
 
@@ -16,6 +17,6 @@ fn main() -> u8 {
   options = cli.read<Options>("sail") catch e { return cli.report(e) }
   seed = options.seed else Random.below(random_seeds)
   Console.print("Cut Your Own Sail, leaf {seed}")
-  for line in picture.draw(growth.grow(seed)) { Console.print(line) }
+  for line in picture.draw(Game(growth.grow(seed))) { Console.print(line) }
   0
 }

@@ -1,19 +1,61 @@
 // Draws the leaf as lines of text. A cut shows as a gap, and a vein has a line for each bite that
 // it will take.
-import ./grid { Side, Square, border, column_letter, columns, is_stem, rows, square_at }
+import ./ants { Ant, Places, Team, ant_on }
+import ./game { Game, round_of, rounds }
+import ./grid { Side, Square, border, column_letter, columns, is_stem, name_of, rows, square_at }
 import ./leaf { Leaf, step }
 
 const blade = "░"
 const stem = "█"
 
+// The leaf and its ants, with the score above and each team's whereabouts below.
+pub fn draw(game: Game) -> List<Text> {
+  var lines: List<Text> = ["Round {round_of(game.turn)} of {rounds}.  {tally(game)}"]
+  lines.append(draw_leaf(game.leaf, game.places))
+  for team in Team.all {
+    [one, other] = team.members()
+    lines.push("{whereabouts(game, one).pad_end(40)}{whereabouts(game, other)}")
+  }
+
+  lines
+}
+
+pub fn tally(game: Game) -> Text {
+  scores = "Red {game.score(:red)}, Black {game.score(:black)}"
+  "{scores}.  {game.dropped_count()} dropped, {game.attached_count()} still attached."
+}
+
+// The brackets tell the teams apart where there's no color.
+pub fn token(ant: Ant) -> Text {
+  match ant.team {
+    :red => "({ant.initial})"
+    :black => "[{ant.initial}]"
+  }
+}
+
+fn whereabouts(game: Game, ant: Ant) -> Text {
+  doing = match game.place(ant) {
+    :on(square) => "on {name_of(square)}"
+    :homeward(back) => "carrying, {when_back(back)}"
+    :fallen(back) => "fallen, {when_back(back)}"
+  }
+
+  "{token(ant)} {ant.title} {doing}"
+}
+
+fn when_back(turn: Int) -> Text {
+  if round_of(turn) > rounds { "out until dusk" } else { "back in round {round_of(turn)}" }
+}
+
 // Each square is three characters wide, and the edge on its right is two more.
-pub fn draw(leaf: Leaf) -> List<Text> {
+fn draw_leaf(leaf: Leaf, places: Places) -> List<Text> {
   var lines: List<Text> = [heading()]
   for row in 0..rows {
     var squares = " {row + 1} ", below = "   "
     for column in 0..columns {
       square = square_at(column, row) else panic("off the grid")
-      squares += body(leaf, square) + across(leaf, square, :right).repeat(2)
+      squares += if ant_on(places, square) is some(ant) { token(ant) } else { body(leaf, square) }
+      squares += across(leaf, square, :right).repeat(2)
       below += underside(leaf, square) + corner(leaf, square).repeat(2)
     }
 
