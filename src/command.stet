@@ -10,8 +10,8 @@ pub type Order = rest | send(ant: Ant, to: Square?, bite: Side?)
 
 pub table Mistake | message: Str {
   unknown         | "Begin with an ant, as in `p f3 up`, or type `help`."
-  no_order        | "Say where she walks or which side she bites, as in `p f3 up`. To leave, type `quit`."
-  bad_order       | "After the ant, give a square from a1 to l7, a side (up, down, left or right), or both."
+  no_order        | "Say where she walks or bites, as in `p f3 up`. To leave, type `quit`."
+  bad_order       | "Give a square from a1 to l7, then a side: up, down, left or right."
 }
 
 pub fn parse(line: Str) -> Command {

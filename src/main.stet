@@ -1,22 +1,45 @@
 import cli
-import ./game { Game }
-import ./growth
-import ./picture
+import io
+import ./computer { Level }
+import ./session { Session }
 
-// Cut Your Own Sail: a cutting game for leafcutter ants.
+// Cut Your Own Sail: a cutting game for leafcutter ants. Type `help` in the game for its rules.
 data Options {
-  seed: Int?,  // grow this leaf, and not a random one
+  seed: Int?,              // grow this leaf, and not a random one
+  level: Level = :normal,  // how well the computer plays
 }
 
-Options is cli.Cli { seed as "--seed N" }
+Options is cli.Cli { seed as "--seed N", level as "--level" }
 
 // A seed that the program picks is short enough to type again.
 const random_seeds = 100_000
 
+fn print_lines(lines: [Text]) {
+  for line in lines { Console.print(line) }
+}
+
+fn play(edit sitting: Session) {
+  var input = io.stdin()
+  print_lines(sitting.board())
+  while not sitting.is_over() {
+    if sitting.awaits_player() {
+      Console.print("Your move, such as `p f3 up`, or `hint` or `help`:")
+      line = input.read_line() else break
+      print_lines(sitting.answer(line.utf8_lossy()))
+    } else {
+      print_lines(sitting.play_computer())
+    }
+  }
+
+  print_lines(sitting.closing())
+}
+
 fn main() -> u8 {
   options = cli.read<Options>("sail") catch e { return cli.report(e) }
   seed = options.seed else Random.below(random_seeds)
-  Console.print("Cut Your Own Sail, leaf {seed}")
-  for line in picture.draw(Game(growth.grow(seed))) { Console.print(line) }
+  Console.print("Cut Your Own Sail: leaf {seed}, against the {options.level.name} computer.")
+  Console.print("You are Red, (P) and (Q). Stand on a piece of up to 4 cells, and cut it free.")
+  var sitting = Session(seed, options.level)
+  play(edit sitting) catch e { return io.report(1, "sail: {e}") }
   0
 }

@@ -1,0 +1,40 @@
+// These tests run the real main on a simulated machine.
+import server/scenarios { becomes_true, run_command, start_command }
+
+fn with_game(scene: fn()) { scenarios.run(main, autostart: false, scene) }
+
+test "each line is answered before the next is typed" with scenarios {
+  with_game(() => {
+    process = start_command("--seed 1 --level easy")
+    expect becomes_true(1s, () => process.stdout().contains("Your move"))
+    process.type_text("p e3 up\n")
+    expect becomes_true(1s, () => process.stdout().contains("Round 2 of 30"))
+    expect process.stdout().contains("Pip walks to e3 and cuts e3-e2.")
+    process.type_text("quit\n")
+    expect process.wait_for_exit(1s) == 0
+  })
+}
+
+test "a player who only rests loses, the same way each time" with scenarios {
+  with_game(() => {
+    first = run_command("--seed 5 --level easy", input: "rest\n".repeat(30))
+    expect first.exit_code == 0 and first.stdout.contains("Black wins by")
+    expect run_command("--seed 5 --level easy", input: "rest\r\n".repeat(30)) == first
+  })
+}
+
+test "bytes that aren't text are a mistake, and the end of the input leaves the game"
+    with scenarios {
+  with_game(() => {
+    run = run_command("", input: [0xff, 0x1b, 0, '\n'])
+    expect run.exit_code == 0 and run.stdout.contains("Begin with an ant")
+    expect run.stdout.ends_with("The game was left unfinished.\n")
+  })
+}
+
+test "a wrong option is refused" with scenarios {
+  with_game(() => {
+    run = run_command(each("--level best", "--seed leaf", "--seed 9223372036854775808", "extra"))
+    expect run.exit_code == 2 and run.stdout == ""
+  })
+}

@@ -1,0 +1,76 @@
+// One sitting at the game. It takes the player's lines and returns the lines to print.
+import ./command { Order }
+import ./computer { Level }
+import ./game { Game, Move, Refusal }
+import ./growth
+import ./picture
+import ./story { Story }
+
+const help: Str = embed "help.txt"
+
+pub type Session { story: Story, level: Level, has_quit: Bool = false }
+
+pub fn Session.new(seed: Int, level: Level) -> Session {
+  Session { story: Story(Game(growth.grow(seed))), level }
+}
+
+pub fn Session.is_over(self) -> Bool { @has_quit or @story.game.is_over() }
+
+// Red's turn passes by itself while both its ants are away.
+pub fn Session.awaits_player(self) -> Bool {
+  @story.game.mover() == :red and @story.game.has_ant_on_leaf(:red)
+}
+
+pub fn Session.board(self) -> List<Text> { [""] + picture.draw(@story.game) }
+
+// Plays a turn that isn't the player's.
+pub fn Session.play_computer(edit self) -> List<Text> {
+  move = computer.choose(@story.game, @level)
+  var lines = @story.play(move) catch _ { panic("the computer's move is allowed") }
+  if @awaits_player() and not @is_over() { lines.append(@board()) }
+  lines
+}
+
+// Carries out a line that the player typed. Only a move that's allowed uses up the turn.
+pub fn Session.answer(edit self, line: Str) -> List<Text> {
+  @obey(command.parse(line)) catch e {
+    match e {
+      command.Mistake(mistake) => [mistake.message]
+      Refusal(refusal) => [story.explain(refusal)]
+    }
+  }
+}
+
+fn Session.obey(edit self, wish: command.Command) -> List<Text> {
+  match wish {
+    :play(order) => @story.play(order.move(@story.game))
+    :preview(order) => ["If you do that:"] + @preview(order.move(@story.game))
+    :hint => {
+      move = computer.choose(@story.game, :hard)
+      ["You could play `{command.spell(move)}`:"] + @preview(move)
+    }
+    :look => @board()
+    :help => help.lines().map(line => "{line}")
+    :quit => {
+      @has_quit = true
+      []
+    }
+  }
+}
+
+fn Session.preview(self, move: Move) -> List<Text> {
+  var trial = copy @story
+  trial.play(move).map(line => "  {line}")
+}
+
+pub fn Session.closing(self) -> List<Text> {
+  ["", picture.tally(@story.game), verdict(@story.game)]
+}
+
+fn verdict(game: Game) -> Text {
+  if not game.is_over() { return "The game was left unfinished." }
+  ending = if game.attached_count() == 0 { "The stem is bare" } else { "Dusk falls" }
+  lead = game.score(:red) - game.score(:black)
+  if lead == 0 { return "{ending}, and it's a draw." }
+  "{ending}, and {if lead > 0 { "Red" } else { "Black" }} wins by {lead.abs().with_noun("cell", "cells")}."
+}
