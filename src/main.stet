@@ -7,9 +7,10 @@ import ./session { Session }
 data Options {
   seed: Int?,              // grow this leaf, and not a random one
   level: Level = :normal,  // how well the computer plays
+  watch: Level?,           // let the computer play Red too, at this level
 }
 
-Options is cli.Cli { seed as "--seed N", level as "--level" }
+Options is cli.Cli { seed as "--seed N", level as "--level", watch as "--watch" }
 
 // A seed that the program picks is short enough to type again.
 const random_seeds = 100_000
@@ -38,8 +39,11 @@ fn main() -> u8 {
   options = cli.read<Options>("sail") catch e { return cli.report(e) }
   seed = options.seed else Random.below(random_seeds)
   Console.print("Cut Your Own Sail: leaf {seed}, against the {options.level.name} computer.")
-  Console.print("You are Red, (P) and (Q). Stand on a piece of up to 4 cells, and cut it free.")
-  var sitting = Session(seed, options.level)
+  if options.watch is none {
+    Console.print("You are Red, (P) and (Q). Stand on a piece of up to 4 cells, and cut it free.")
+  }
+
+  var sitting = Session(seed, options.level, options.watch)
   play(edit sitting) catch e { return io.report(1, "sail: {e}") }
   0
 }

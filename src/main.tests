@@ -38,3 +38,12 @@ test "a wrong option is refused" with scenarios {
     expect run.exit_code == 2 and run.stdout == ""
   })
 }
+
+test "a watched game plays itself, and shows the leaf as it shrinks" with scenarios {
+  with_game(() => {
+    run = run_command("--seed 3 --level easy --watch easy")
+    expect run.exit_code == 0 and not run.stdout.contains("Your move")
+    expect run.stdout.count(" of 30.") > 5
+    expect run.stdout.contains("Red marches home") and run.stdout.contains("Black marches home")
+  })
+}

@@ -3,31 +3,39 @@ import ./command { Order }
 import ./computer { Level }
 import ./game { Game, Move, Refusal }
 import ./growth
+import ./parade
 import ./picture
 import ./story { Story }
 
 const help: Str = embed "help.txt"
 
-pub type Session { story: Story, level: Level, has_quit: Bool = false }
+// With a stand-in, the computer plays Red too, at that level.
+pub type Session { story: Story, level: Level, stand_in: Level? = none, has_quit: Bool = false }
 
-pub fn Session.new(seed: Int, level: Level) -> Session {
-  Session { story: Story(Game(growth.grow(seed))), level }
+pub fn Session.new(seed: Int, level: Level, stand_in: Level? = none) -> Session {
+  Session { story: Story(Game(growth.grow(seed))), level, stand_in }
 }
 
 pub fn Session.is_over(self) -> Bool { @has_quit or @story.game.is_over() }
 
 // Red's turn passes by itself while both its ants are away.
 pub fn Session.awaits_player(self) -> Bool {
-  @story.game.mover() == :red and @story.game.has_ant_on_leaf(:red)
+  @stand_in is none and @story.game.mover() == :red and @story.game.has_ant_on_leaf(:red)
 }
 
 pub fn Session.board(self) -> List<Text> { [""] + picture.draw(@story.game) }
 
 // Plays a turn that isn't the player's.
 pub fn Session.play_computer(edit self) -> List<Text> {
-  move = computer.choose(@story.game, @level)
+  before = @story.game
+  level = if before.mover() == :red and @stand_in is some(red_level) { red_level } else { @level }
+  move = computer.choose(before, level)
   var lines = @story.play(move) catch _ { panic("the computer's move is allowed") }
-  if @awaits_player() and not @is_over() { lines.append(@board()) }
+
+  // Someone who's only watching sees the leaf each time that it shrinks.
+  has_shrunk = @story.game.attached_count() < before.attached_count()
+  wants_board = if @stand_in is none { @awaits_player() } else { has_shrunk }
+  if wants_board and not @is_over() { lines.append(@board()) }
   lines
 }
 
@@ -64,7 +72,7 @@ fn Session.preview(self, move: Move) -> List<Text> {
 }
 
 pub fn Session.closing(self) -> List<Text> {
-  ["", picture.tally(@story.game), verdict(@story.game)]
+  [""] + parade.draw(@story) + ["", picture.tally(@story.game), verdict(@story.game)]
 }
 
 fn verdict(game: Game) -> Text {
