@@ -1,6 +1,8 @@
 import cli
 import io
+import terminal
 import ./computer { Level }
+import ./paint
 import ./session { Session }
 
 // Cut Your Own Sail: a cutting game for leafcutter ants. Type `help` in the game for its rules.
@@ -16,7 +18,10 @@ Options is cli.Cli { seed as "--seed N", level as "--level", watch as "--watch" 
 const random_seeds = 100_000
 
 fn print_lines(lines: [Text]) {
-  for line in lines { Console.print(line) }
+  has_color = terminal.palette(:output) is :ansi16 | :ansi256 | :true_color
+  for line in lines {
+    Console.print(if has_color { paint.in_color(line) } else { line })
+  }
 }
 
 fn play(edit sitting: Session) {

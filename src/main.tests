@@ -47,3 +47,12 @@ test "a watched game plays itself, and shows the leaf as it shrinks" with scenar
     expect run.stdout.contains("Red marches home") and run.stdout.contains("Black marches home")
   })
 }
+
+test "only a terminal that wants color gets it" with scenarios {
+  with_game(() => {
+    expect not run_command("", input: "quit\n").stdout.contains("\x1b")
+    expect run_command("", input: "quit\n", has_terminal: true).stdout.contains("\x1b[")
+    expect not run_command("NO_COLOR=1", input: "quit\n", has_terminal: true).stdout
+      .contains("\x1b")
+  })
+}
