@@ -16,3 +16,16 @@
 4. The computer never drops its own ant when it has a harmless move.
 5. No ant stands on thin air or on another ant, and a move that's refused costs nothing.
 6. The same seed and the same moves give the same game, and every game ends.
+
+## Other rules
+- When a shared piece doesn't divide evenly, the first odd cell goes to the biter if she's on it,
+  and otherwise to her teammate if she is.
+- An ant comes back to the free square of the stem that's farthest into the leaf.
+- The edges between the stem's own squares can't be bitten.
+- A team's turn passes by itself while both its ants are away.
+- A sail counts as carried home as soon as it's lifted, even if dusk falls on the way.
+- A carry is called a steal if the rival made more of the bites that part the piece from what's left
+  of the leaf. It scores the same as any other.
+- A hint is the hard level's move, whatever level the computer plays at.
+- `quit` or the end of the input shows the parade so far, names no winner, and exits with 0.
+- Color is used only on a terminal, and not if `NO_COLOR` is set.
