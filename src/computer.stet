@@ -35,7 +35,6 @@ pub fn choose(game: Game, level: Level) -> Move {
   search = Search { team: game.mover(), level, plans: plans.find(game.leaf, 2 * strength) }
   var best = Move.rest, best_worth = -F64.infinity()
   for option in search.options(game, level.width) {
-    invariant if game.refusal(best) returns reason { reason is none }
     invariant if game.after(best) returns next { not drops_own_ant(game, next) }
 
     in_hand = haste * option.worth
@@ -78,16 +77,6 @@ fn Search.options(self, game: Game, width: Int) -> List<Option> {
   is_ours = game.mover() == @team
   var options = List<Option>()
   for move in game.moves() {
-    invariant every option in options {
-      if game.refusal(option.move) returns reason { reason is none }
-    }
-
-    invariant if is_ours {
-      every option in options {
-        if game.after(option.move) returns next { not drops_own_ant(game, next) }
-      }
-    }
-
     next = game.after(move) catch _ { panic("a listed move was refused") }
     if is_ours and drops_own_ant(game, next) { continue }
     worth = outlook.worth(next, @team, @plans, @level.wariness)

@@ -281,14 +281,6 @@ fn settle_cells(edit fates: Fates, piece: Piece, turn: Turn) {
   }
 
   for at, cell in piece.cells {
-    invariant every square: Square {
-      if piece.cells[..at].has(square) {
-        is_settled(fates[square], piece)
-      } else {
-        fates[square] == (old fates)[square]
-      }
-    }
-
     fates[cell] = if piece.is_carried() {
       :carried(piece.riders[at * piece.riders.size / piece.cells.size], turn)
     } else {

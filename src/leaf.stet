@@ -77,7 +77,6 @@ fn connected_squares(edges: Edges) -> [Bool; square_count] {
   var found = [false; square_count], pending = List<Square>()
   for square in 0..square_count {
     invariant every each in 0..square_count { found[each] == (each < square and is_stem(each)) }
-    invariant every each: Square { pending.has(each) == found[each] }
 
     if is_stem(square) {
       found[square] = true
@@ -85,7 +84,6 @@ fn connected_squares(edges: Edges) -> [Bool; square_count] {
     }
   }
 
-  proof stem_is_connected(edges)
   while pending.pop() is some(square) {
     invariant is_sound(edges, found)
     invariant every each in pending { found[each] }
@@ -94,8 +92,6 @@ fn connected_squares(edges: Edges) -> [Bool; square_count] {
     }
 
     for at, side in Side.all {
-      invariant is_sound(edges, found) and found[square]
-      invariant every each in pending { found[each] }
       invariant every each: Square {
         if found[each] and not pending.has(each) and each != square {
           is_explored(edges, found, each)

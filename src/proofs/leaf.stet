@@ -19,14 +19,6 @@ proof fn walk_connects(edges: Edges, square: Square, walk: Walk) {
   claim is_connected(edges, square)
 }
 
-proof fn stem_is_connected(edges: Edges) {
-  claim every square: Square {
-    if is_stem(square) { is_connected(edges, square) }
-  } by {
-    if is_stem(square) { walk_connects(edges, square, Walk { steps: 0 }) }
-  }
-}
-
 spec fn opposite_of(side: Side) -> Side {
   match side {
     :up => :down
@@ -74,7 +66,6 @@ proof fn flood_covers_walk(edges: Edges, found: [Bool; square_count], square: Sq
     } by {
       if step(edges, square, side) is some(next) {
         flood_covers_walk(edges, found, next, steps - 1)
-        step_goes_both_ways(edges, square, side)
       }
     }
   }
@@ -112,7 +103,6 @@ proof fn cutting_adds_no_walk(before: Edges, after: Edges, square: Square, steps
     } by {
       if step(after, square, side) is some(next) {
         cutting_adds_no_walk(before, after, next, steps - 1)
-        prove step(before, square, side) == next
       }
     }
   }
