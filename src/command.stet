@@ -1,4 +1,5 @@
 // Reads what the player types.
+import unicode
 import ./ants { Ant }
 import ./game { Action, Game, Move, Refusal }
 import ./grid { Side, Square, name_of, square_named }
@@ -15,10 +16,11 @@ pub table Mistake | message: Str {
 }
 
 pub fn parse(line: Str) -> Command {
+  if line.is_blank() { return :look }
   lowered = line.lower_ascii()
-  words = lowered.words().list()
+  words = unicode.words(lowered)
   match words {
-    [] | ["look"] => :look
+    ["look"] => :look
     ["hint"] => :hint
     ["help"] | ["?"] => :help
     ["quit"] => :quit

@@ -49,3 +49,8 @@ test "every move reads back as it's spelled" (any_move: Move) {
   :play(order) = parse(spell(any_move)) else panic("not a move")
   expect order.move(played("", "")) == any_move
 }
+
+test "a space from outside ASCII is a space too" {
+  expect parse(each("\u{85}", "\u{200b}")) == :look
+  expect parse("p\u{a0}f3") == :play(:send(:pip, square("f3"), none))
+}
