@@ -1,7 +1,6 @@
 // Guesses how well a team stands, in cells. Only the computer's skill depends on this.
 //
 // Effort is counted in steps, with a turn as three, so that each step toward a piece is progress.
-import arrays
 import ./ants { Ant, Team, free_stem_square, steps_per_turn }
 import ./game { Game, rounds, strength }
 import ./grid { Side, Square, square_count }
@@ -88,8 +87,9 @@ fn approach(leaf: Leaf, plan: Plan, biter: Journey, helper: Journey) -> Int {
 type Crew { journeys: [Journey; 2], turns_left: Int }
 
 fn Crew.new(game: Game, team: Team) -> Crew {
+  [one, other] = team.members()
   Crew {
-    journeys: arrays.map(team.members(), ant => Journey(game, ant)),
+    journeys: [Journey(game, one), Journey(game, other)],
     turns_left: (2 * rounds - game.turn + Int(game.mover() == team)) / 2,
   }
 }
