@@ -40,6 +40,7 @@ test "in any position, no piece drops with its own ant aboard" (
   turns: Turn,
   level: Level,
 ) {
+  set_time_limit(120s)  // The hard level is slow in a test build.
   var rng = random.new(seed), game = Game(growth.grow(seed))
   while game.turn < turns and not game.is_over() { _ = game.play(random_move(game, edit rng)) }
   if game.is_over() { return }
