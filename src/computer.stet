@@ -21,6 +21,7 @@ const haste = 0.5
 
 pub fn choose(game: Game, level: Level) -> Move {
   require not game.is_over()
+  claim terminates
   claim game.refusal(result) is none
 
   // None of the mover's ants falls. Resting is harmless, so there's always such a move.
@@ -96,7 +97,9 @@ fn Search.options(self, game: Game, width: Int) -> List<Option> {
 }
 
 // Returns what an option is worth after `depth` more turns, or else the bound that it's beyond.
-fn Search.foresee(self, option: Option, depth: Int, floor: F64, ceiling: F64) -> F64 {
+fn Search.foresee(self, option: Option, depth: Size, floor: F64, ceiling: F64) -> F64 {
+  decreases depth
+
   if depth == 0 or option.next.is_over() { return option.worth }
   is_ours = option.next.mover() == @team
   var low = floor, high = ceiling

@@ -110,7 +110,13 @@ pub fn Game.score(self, team: Team) -> Int {
 pub fn Game.attached_count(self) -> Int { @fates.count(fate => fate is some(:attached)) }
 pub fn Game.dropped_count(self) -> Int { @fates.count(fate => fate is some(:dropped)) }
 
-pub fn Game.is_over(self) -> Bool { @turn == 2 * rounds or @attached_count() == 0 }
+pub fn Game.is_over(self) -> Bool {
+  // It ends when each team has had thirty turns, or no cell hangs from the stem, and not before.
+  claim result
+    == (@turn == 60 or every square: Square { is_stem(square) or not @leaf.holds(square) })
+
+  @turn == 2 * rounds or @attached_count() == 0
+}
 
 pub fn Game.refusal(self, move: Move) -> Refusal? {
   if @is_over() { return :game_over }
@@ -163,6 +169,8 @@ pub spec fn bites(move: Move, edge: Edge) -> Bool {
 
 // Plays one turn, and returns the piece that it set free, if any.
 pub fn Game.play(edit self, move: Move) -> Piece? {
+  claim terminates
+  claim never panics
   claim fails == ((old self).refusal(move) is not none)
   claim if fails { identical(self, old self) } else { @turn == old @turn + 1 }
 
@@ -241,6 +249,11 @@ pub fn Game.play(edit self, move: Move) -> Piece? {
 
 // The game as it would be after a move.
 pub fn Game.after(self, move: Move) -> Game {
+  claim terminates
+  claim never panics
+  claim fails == (@refusal(move) is not none)
+  claim if succeeds { result.turn == @turn + 1 }
+
   var next = copy self
   _ = next.play(move)
   next
@@ -343,4 +356,15 @@ pub proof fn every_cell_counts_once(game: Game, move: Move) {
 
 spec fn counted(game: Game) -> Int {
   game.attached_count() + game.score(:red) + game.score(:black) + game.dropped_count()
+}
+
+// No game has more than sixty moves, and there's always a move to make until it's over.
+pub proof fn every_game_ends(positions: [Game], moves: [Move]) {
+  require positions.size == moves.size + 1
+  require every at, move in moves { positions[at].after(move) returns _ }
+  require every at, move in moves { positions[at].after(move) == positions[at + 1] }
+  claim moves.size <= 60
+  claim every game in positions { game.is_over() or game.refusal(:rest) is none }
+
+  prove every at in 0..positions.size { positions[at].turn >= at }
 }

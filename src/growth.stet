@@ -25,6 +25,8 @@ const outlines: List<Outline> = [
 ]
 
 pub fn grow(seed: Int) -> Leaf {
+  claim terminates
+
   var rng = random.new(seed)
   outline = outlines[rng.below(outlines.size)]
   var edges = blade(roughened(outline, edit rng), roughened(outline, edit rng))

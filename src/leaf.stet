@@ -85,6 +85,7 @@ fn connected_squares(edges: Edges) -> [Bool; square_count] {
   }
 
   while pending.pop() is some(square) {
+    decreases pending.size + found.count(is_found => not is_found)
     invariant is_sound(edges, found)
     invariant every each in pending { found[each] }
     invariant every each: Square {

@@ -1,4 +1,5 @@
 // One sitting at the game. It takes the player's lines and returns the lines to print.
+import ./ants { Ant }
 import ./command { Order }
 import ./computer { Level }
 import ./game { Game, Move, Refusal }
@@ -27,6 +28,16 @@ pub fn Session.board(self) -> List<Text> { [""] + picture.draw(@story.game) }
 
 // Plays a turn that isn't the player's.
 pub fn Session.play_computer(edit self) -> List<Text> {
+  claim terminates
+  claim @story.game.turn == old @story.game.turn + 1
+
+  // The move that's really played drops none of the mover's ants.
+  claim every ant: Ant {
+    if ant.team == (old @story.game).mover() and (old @story.game).place(ant) is :on(_) {
+      @story.game.place(ant) is not :fallen(_)
+    }
+  }
+
   before = @story.game
   level = if before.mover() == :red and @stand_in is some(red_level) { red_level } else { @level }
   move = computer.choose(before, level)
@@ -41,6 +52,15 @@ pub fn Session.play_computer(edit self) -> List<Text> {
 
 // Carries out a line that the player typed. Only a move that's allowed uses up the turn.
 pub fn Session.answer(edit self, line: Str) -> List<Text> {
+  claim terminates
+  claim if command.parse(line) returns :play(order)
+      and order.move(old @story.game) returns move
+      and (old @story.game).after(move) returns next {
+    @story.game == next
+  } else {
+    identical(@story, old @story)
+  }
+
   @obey(command.parse(line)) catch e {
     match e {
       command.Mistake(mistake) => [mistake.message]

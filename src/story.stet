@@ -14,6 +14,9 @@ pub fn Story.new(game: Game) -> Story { Story { game } }
 
 // Plays a move, and returns the lines that tell of it.
 pub fn Story.play(edit self, move: Move) -> List<Text> {
+  claim fails == ((old @game).refusal(move) is not none)
+  claim if fails { identical(self, old self) } else { @game == (old @game).after(move) }
+
   before = @game
   freed = @game.play(move)
   var lines = List<Text>()
