@@ -1,4 +1,6 @@
 // The rules of play: whose turn it is, which moves are allowed, and what becomes of a freed piece.
+part proofs/game
+
 import ./ants { Ant, Place, Places, Team, ant_on, destinations, free_stem_square }
 import ./grid { Border, Edge, Side, Square, border, is_stem, square_count }
 import ./leaf { Leaf, is_connected, step }
@@ -63,6 +65,24 @@ pub type Game {
     if @places[Int(ant)] is :on(square) { @leaf.holds(square) }
   }
   claim are_apart(@places)
+  // No ant has ever set off with more than four cells, and each sail is from a turn that's past.
+  claim every ant: Ant {
+    every turn: Turn {
+      load(@fates, ant, turn) <= if turn < @turn { 4 } else { 0 }
+    }
+  }
+
+// The number of cells that an ant set off with on that turn.
+pub spec fn load(fates: Fates, ant: Ant, turn: Turn) -> Int {
+  fates.count(fate => fate == :carried(ant, turn))
+}
+
+pub spec fn team_load(fates: Fates, team: Team, turn: Turn) -> Int {
+  match team {
+    :red => load(fates, :pip, turn) + load(fates, :quill, turn)
+    :black => load(fates, :yara, turn) + load(fates, :zed, turn)
+  }
+}
 
 spec fn are_apart(places: Places) -> Bool {
   every one: Ant {
@@ -98,12 +118,16 @@ pub fn Game.has_ant_on_leaf(self, team: Team) -> Bool {
 
 // The cells that an ant set off with on that turn.
 pub fn Game.sail(self, ant: Ant, turn: Turn) -> List<Square> {
+  claim result.size == load(@fates, ant, turn)
+
   List
     .filled_by(square_count, at => Square(at))
     .filter(square => @fates[square] == :carried(ant, turn))
 }
 
 pub fn Game.score(self, team: Team) -> Int {
+  claim result == harvest(@fates, team)
+
   @fates.count(fate => fate is some(:carried(ant, _)) and ant.team == team)
 }
 
@@ -167,6 +191,11 @@ pub spec fn bites(move: Move, edge: Edge) -> Bool {
   move is :act(action) and action.bite is some(side) and border(action.to, side)?.edge == edge
 }
 
+// The piece's cells divided by its riders, rounded either way.
+pub spec fn is_even_share(cells: Int, piece: Piece) -> Bool {
+  (cells - 1) * piece.riders.size < piece.cells.size < (cells + 1) * piece.riders.size
+}
+
 // Plays one turn, and returns the piece that it set free, if any.
 pub fn Game.play(edit self, move: Move) -> Piece? {
   claim terminates
@@ -217,6 +246,18 @@ pub fn Game.play(edit self, move: Move) -> Piece? {
     }
   }
 
+  // Their shares differ by at most one cell.
+  claim if succeeds and result is some(piece) and piece.cells.size <= 4 * piece.riders.size {
+    every ant in piece.riders { is_even_share(load(@fates, ant, old @turn), piece) }
+  }
+
+  // A team's score grows by just what its own ants set off with.
+  claim if succeeds {
+    every team: Team {
+      @score(team) == (old self).score(team) + team_load(@fates, team, old @turn)
+    }
+  }
+
   // Any other ant on the leaf stays where she is.
   claim if succeeds {
     every ant: Ant {
@@ -253,6 +294,9 @@ pub fn Game.after(self, move: Move) -> Game {
   claim never panics
   claim fails == (@refusal(move) is not none)
   claim if succeeds { result.turn == @turn + 1 }
+  claim if succeeds {
+    every square: Square { (result.fates[square] is none) == (@fates[square] is none) }
+  }
 
   var next = copy self
   _ = next.play(move)
@@ -268,6 +312,7 @@ table pecking_order(biter: Ant) -> [Ant; 4] {
 }
 
 fn riders_of(cells: [Square], places: Places, biter: Ant) -> List<Ant> {
+  claim result.size <= 4
   claim every ant: Ant {
     result.count_of(ant) == Int(places[Int(ant)] is :on(square) and cells.has(square))
   }
@@ -285,6 +330,10 @@ spec fn is_settled(fate: Fate?, piece: Piece) -> Bool {
 
 // Riders tear a piece into even runs of cells, so that each has a sail of her own.
 fn settle_cells(edit fates: Fates, piece: Piece, turn: Turn) {
+  proved require every cell in piece.cells { fates[cell] == :attached }
+  proved require every at in 1..piece.cells.size { piece.cells[at - 1] < piece.cells[at] }
+  proved require piece.riders.size <= 4 and every ant: Ant { piece.riders.count_of(ant) <= 1 }
+  proved require every ant: Ant { load(fates, ant, turn) == 0 }
   claim every square: Square {
     if piece.cells.has(square) {
       is_settled(fates[square], piece)
@@ -293,7 +342,18 @@ fn settle_cells(edit fates: Fates, piece: Piece, turn: Turn) {
     }
   }
 
+  claim loads_only_riders(old fates, fates, piece, turn)
+  claim if piece.is_carried() {
+    every ant in piece.riders { is_even_share(load(fates, ant, turn), piece) }
+  }
+
   for at, cell in piece.cells {
+    invariant every later in at..piece.cells.size { fates[piece.cells[later]] == :attached }
+    invariant loads_only_riders(old fates, fates, piece, turn)
+    invariant if piece.is_carried() {
+      every rank, ant in piece.riders { load(fates, ant, turn) == run_before(at, piece, rank) }
+    }
+
     fates[cell] = if piece.is_carried() {
       :carried(piece.riders[at * piece.riders.size / piece.cells.size], turn)
     } else {
@@ -352,6 +412,8 @@ pub proof fn every_cell_counts_once(game: Game, move: Move) {
   require game.refusal(move) is none
   claim counted(game) == game.fates.count(fate => fate is not none)
   claim counted(game.after(move)) == counted(game)
+
+  if game.after(move) returns next { same_cells_count_the_same(game, next) }
 }
 
 spec fn counted(game: Game) -> Int {
