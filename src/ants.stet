@@ -44,6 +44,11 @@ pub fn ant_on(places: Places, square: Square) -> Ant? {
 // Returns the free square of the stem that's farthest into the leaf.
 pub fn free_stem_square(places: Places) -> Square {
   claim is_stem(result) and every ant: Ant { places[Int(ant)] != :on(result) }
+  claim every farther: Square {
+    if is_stem(farther) and farther > result {
+      any ant: Ant { places[Int(ant)] == :on(farther) }
+    }
+  }
 
   for column in reverse 0..stem_length {
     if square_at(column, middle_row) is some(square) and ant_on(places, square) is none {

@@ -65,12 +65,21 @@ pub type Game {
     if @places[Int(ant)] is :on(square) { @leaf.holds(square) }
   }
   claim are_apart(@places)
+  // An ant who is away is never overdue, and is due on one of her own team's turns.
+  claim every ant: Ant {
+    if @places[Int(ant)] is :homeward(back) | :fallen(back) {
+      back > @turn and has_turn(ant.team, back)
+    }
+  }
   // No ant has ever set off with more than four cells, and each sail is from a turn that's past.
   claim every ant: Ant {
     every turn: Turn {
       load(@fates, ant, turn) <= if turn < @turn { 4 } else { 0 }
     }
   }
+
+// The teams alternate, and Red is first.
+pub spec fn has_turn(team: Team, turn: Int) -> Bool { (team == :red) == (turn % 2 == 0) }
 
 // The number of cells that an ant set off with on that turn.
 pub spec fn load(fates: Fates, ant: Ant, turn: Turn) -> Int {
@@ -196,6 +205,24 @@ pub spec fn is_even_share(cells: Int, piece: Piece) -> Bool {
   (cells - 1) * piece.riders.size < piece.cells.size < (cells + 1) * piece.riders.size
 }
 
+// Every second turn between leaving and coming back is one of her own team's.
+pub spec fn is_away_for_her_time(place: Place, ant: Ant, left: Turn) -> Bool {
+  match place {
+    :homeward(back) => has_turn(ant.team, back) and (back - left - 1) / 2 == 2
+    :fallen(back) => has_turn(ant.team, back) and (back - left - 1) / 2 == 6
+    :on(_) => false
+  }
+}
+
+// She's on the stem, and each of its squares that's farther into the leaf is taken.
+pub spec fn is_back(places: Places, ant: Ant) -> Bool {
+  places[Int(ant)] is :on(square) and is_stem(square) and every farther: Square {
+    if is_stem(farther) and farther > square {
+      any other: Ant { places[Int(other)] == :on(farther) }
+    }
+  }
+}
+
 // Plays one turn, and returns the piece that it set free, if any.
 pub fn Game.play(edit self, move: Move) -> Piece? {
   claim terminates
@@ -255,6 +282,20 @@ pub fn Game.play(edit self, move: Move) -> Piece? {
   claim if succeeds {
     every team: Team {
       @score(team) == (old self).score(team) + team_load(@fates, team, old @turn)
+    }
+  }
+
+  // A rider misses two of her team's turns if she carries, and six if she falls.
+  claim if succeeds and result is some(piece) {
+    every ant in piece.riders { is_away_for_her_time(@place(ant), ant, old @turn) }
+  }
+
+  // An ant who was away already stays so until she's due, and is then back on the stem.
+  claim if succeeds {
+    every ant: Ant {
+      if (old self).place(ant) is :homeward(back) | :fallen(back) {
+        if @turn < back { @place(ant) == (old self).place(ant) } else { is_back(@places, ant) }
+      }
     }
   }
 
@@ -362,18 +403,14 @@ fn settle_cells(edit fates: Fates, piece: Piece, turn: Turn) {
   }
 }
 
-spec fn has_left(place: Place, piece: Piece, turn: Turn) -> Bool {
-  if piece.is_carried() {
-    place is :homeward(back) and back > turn + 1
-  } else {
-    place is :fallen(back) and back > turn + 1
-  }
+spec fn has_left(place: Place, ant: Ant, piece: Piece, turn: Turn) -> Bool {
+  (place is :homeward(_)) == piece.is_carried() and is_away_for_her_time(place, ant, turn)
 }
 
 fn send_away(edit places: Places, piece: Piece, turn: Turn) {
   claim every ant: Ant {
     if piece.riders.has(ant) {
-      has_left(places[Int(ant)], piece, turn)
+      has_left(places[Int(ant)], ant, piece, turn)
     } else {
       places[Int(ant)] == (old places)[Int(ant)]
     }
@@ -394,7 +431,7 @@ fn bring_back(edit places: Places, turn: Turn) {
   claim are_apart(places)
   claim every ant: Ant {
     if (old places)[Int(ant)] is :homeward(back) | :fallen(back) and back <= turn {
-      places[Int(ant)] is :on(square) and is_stem(square)
+      is_back(places, ant)
     } else {
       places[Int(ant)] == (old places)[Int(ant)]
     }
