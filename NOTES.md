@@ -18,8 +18,9 @@
 6. The same seed and the same moves give the same game, and every game ends.
 
 ## Other rules
-- When a shared piece doesn't divide evenly, the first odd cell goes to the biter if she's on it,
-  and otherwise to her teammate if she is.
+- When a shared piece doesn't divide evenly, the odd cells go to its riders in this order: the
+  biter, her teammate, and then her rivals, with Pip before Quill and Yara before Zed. But two odd
+  cells among four riders go one to each team.
 - An ant comes back to the free square of the stem that's farthest into the leaf.
 - The edges between the stem's own squares can't be bitten.
 - A team's turn passes by itself while both its ants are away.

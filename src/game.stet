@@ -205,6 +205,14 @@ pub spec fn is_even_share(cells: Int, piece: Piece) -> Bool {
   (cells - 1) * piece.riders.size < piece.cells.size < (cells + 1) * piece.riders.size
 }
 
+pub spec fn has_first_pick(rider: Ant, biter: Ant, riders: [Ant]) -> Bool {
+  if riders.has(biter) { rider == biter } else { rider.team == biter.team }
+}
+
+pub spec fn has_largest_share(fates: Fates, ant: Ant, turn: Turn) -> Bool {
+  every other: Ant { load(fates, other, turn) <= load(fates, ant, turn) }
+}
+
 // Every second turn between leaving and coming back is one of her own team's.
 pub spec fn is_away_for_her_time(place: Place, ant: Ant, left: Turn) -> Bool {
   match place {
@@ -276,6 +284,13 @@ pub fn Game.play(edit self, move: Move) -> Piece? {
   // Their shares differ by at most one cell.
   claim if succeeds and result is some(piece) and piece.cells.size <= 4 * piece.riders.size {
     every ant in piece.riders { is_even_share(load(@fates, ant, old @turn), piece) }
+  }
+
+  // Nobody gets more than the biter if she rides, or else than her teammate if she does.
+  claim if succeeds and result is some(piece) and move is :act(action) {
+    every ant in piece.riders {
+      if has_first_pick(ant, action.ant, piece.riders) { has_largest_share(@fates, ant, old @turn) }
+    }
   }
 
   // A team's score grows by just what its own ants set off with.
@@ -354,6 +369,10 @@ table pecking_order(biter: Ant) -> [Ant; 4] {
 
 fn riders_of(cells: [Square], places: Places, biter: Ant) -> List<Ant> {
   claim result.size <= 4
+  claim every ant in result {
+    if has_first_pick(ant, biter, result) { ant == result[0] }
+  }
+
   claim every ant: Ant {
     result.count_of(ant) == Int(places[Int(ant)] is :on(square) and cells.has(square))
   }
@@ -384,6 +403,7 @@ fn settle_cells(edit fates: Fates, piece: Piece, turn: Turn) {
   }
 
   claim loads_only_riders(old fates, fates, piece, turn)
+  claim if piece.riders.first() is some(first) { has_largest_share(fates, first, turn) }
   claim if piece.is_carried() {
     every ant in piece.riders { is_even_share(load(fates, ant, turn), piece) }
   }

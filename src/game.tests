@@ -42,6 +42,59 @@ test "rivals lift together, and the biter gets the odd cell" {
   expect played(five_cells, "pip e1, yara d1, rest, yara b1, pip c1 right").tally() == (3, 2, 0)
 }
 
+// The grid's last `size` squares hang by one edge, with these riders on them. Returns the game once
+// the biter has cut that edge, from whichever side she's on.
+fn after_freeing(size: Int, riders: [Ant], biter: Ant) -> Game {
+  first = square_count - size
+  var edges: leaf.Edges = [1; grid.edge_count]
+  for cell in first..square_count {
+    for side in Side.all {
+      if border(cell, side) is some(shared)
+          and shared.neighbor < first
+          and (cell, side) != (first, :left) {
+        edges[shared.edge] = 0
+      }
+    }
+  }
+
+  start = Game(Leaf(edges))
+  var places = start.places
+  for at, rider in riders.filter(ant => ant != biter) {
+    places[Int(rider)] = :on(square_count - 1 - at)
+  }
+
+  (to, bite) = if riders.has(biter) { (first, Side.left) } else { (first - grid.rows, Side.right) }
+  places[Int(biter)] = :on(to)
+  turn = if biter.team == :red { 0 } else { 1 }
+  Game { ..start, places, turn }.after(:act(Action { ant: biter, to, bite }))
+}
+
+test "every size of piece is shared or dropped by the rules, whoever rides and whoever bites" {
+  biter = each(Ant.all)
+  aboard = each(0..16)
+  riders = Ant.all
+    .filter(ant => (aboard >> Int(ant)) % 2 == 1)
+    .sorted_by(ant => (ant != biter, ant.team != biter.team))
+  for size in max(riders.size, 1)..=17 {
+    game = after_freeing(size, riders, biter)
+    loads = riders.map(ant => game.sail(ant, game.turn - 1).size)
+    if size > 4 * riders.size {
+      expect game.tally() == (0, 0, size) and riders.all(ant => game.place(ant) is :fallen(_))
+      continue
+    }
+
+    odd_cells = size % riders.size
+    lucky = if riders.size == 4 and odd_cells == 2 {
+      [0, 2]
+    } else {
+      List.filled_by(odd_cells, at => at)
+    }
+
+    expect loads == List.filled_by(riders.size, at => size / riders.size + Int(lucky.has(at)))
+    expect game.dropped_count() == 0 and riders.all(ant => game.place(ant) is :homeward(_))
+  }
+}
+
 test "two ants carry eight cells, but not nine" {
   moves = "pip g3, rest, pip h1, rest, quill e4, rest, quill g3, rest, quill g1 left"
   outline = "g2 left, h2 down, i2 down, j2 down, j2 right"
