@@ -1,6 +1,8 @@
 // The two teams, and how their ants get about on a leaf.
+part proofs/ants
+
 import ./grid { Side, Square, is_stem, middle_row, square_at, stem_length }
-import ./leaf { Leaf, step }
+import ./leaf { Edges, Leaf, step, step_stays_connected }
 
 pub const steps_per_turn = 3
 
@@ -37,6 +39,14 @@ pub type Place = on(Square) | homeward(back: Int) | fallen(back: Int)
 // Where each ant is, in the order of `Ant.all`.
 pub type Places = [Place; 4]
 
+pub spec fn are_apart(places: Places) -> Bool {
+  every one: Ant {
+    every other: Ant {
+      if one != other and places[Int(one)] is :on(_) { places[Int(one)] != places[Int(other)] }
+    }
+  }
+}
+
 pub fn ant_on(places: Places, square: Square) -> Ant? {
   Ant.all.first_where(ant => places[Int(ant)] == :on(square))
 }
@@ -59,15 +69,64 @@ pub fn free_stem_square(places: Places) -> Square {
   panic("the stem has more squares than there are ants")
 }
 
+// An ant can get to the square in at most this many steps, without crossing a cut or meeting a
+// rival who is off the stem.
+pub spec fn can_reach(edges: Edges, places: Places, ant: Ant, square: Square, steps: Int) -> Bool {
+  decreases steps
+
+  if steps <= 0 { return places[Int(ant)] == :on(square) }
+  if can_reach(edges, places, ant, square, steps - 1) { return true }
+  not is_barred(places, ant, square) and any from: Square {
+    can_reach(edges, places, ant, from, steps - 1)
+      and any side: Side { step(edges, from, side) == square }
+  }
+}
+
+pub spec fn is_barred(places: Places, walker: Ant, square: Square) -> Bool {
+  not is_stem(square) and any rival: Ant {
+    rival.team != walker.team and places[Int(rival)] == :on(square)
+  }
+}
+
 // Returns the squares where an ant can end this turn's walk, nearest first and starting with her
 // own.
 pub fn destinations(leaf: Leaf, places: Places, ant: Ant) -> List<Square> {
+  proved require are_apart(places)
+  claim every square: Square {
+    result.has(square)
+      == (can_reach(leaf.edges, places, ant, square, 3)
+        and every other: Ant { other == ant or places[Int(other)] != :on(square) })
+  }
+
   :on(start) = places[Int(ant)] else return []
   var reached: List<Square> = [start], explored = 0
-  for _ in 0..steps_per_turn {
+  for taken in 0..steps_per_turn {
+    invariant 0 <= explored <= reached.size
+    invariant every square: Square {
+      reached.has(square) == can_reach(leaf.edges, places, ant, square, taken)
+    }
+
+    invariant every from in reached[..explored] {
+      is_explored(leaf.edges, places, ant, reached, from)
+    }
+
+    spec known = reached
     frontier_end = reached.size
     for at in explored..frontier_end {
-      for side in Side.all {
+      invariant known.is_prefix_of(reached)
+      invariant every square in reached { can_reach(leaf.edges, places, ant, square, taken + 1) }
+      invariant every from in known[..at] { is_explored(leaf.edges, places, ant, reached, from) }
+
+      for tried, side in Side.all {
+        invariant known.is_prefix_of(reached)
+        invariant every square in reached { can_reach(leaf.edges, places, ant, square, taken + 1) }
+        invariant every from in known[..at] { is_explored(leaf.edges, places, ant, reached, from) }
+        invariant every done in Side.all[..tried] {
+          if step(leaf.edges, known[at], done) is some(next) {
+            reached.has(next) or is_barred(places, ant, next)
+          }
+        }
+
         next = step(leaf.edges, reached[at], side) else continue
         if not reached.has(next) and can_pass(places, ant, next) { reached.push(next) }
       }

@@ -1,7 +1,9 @@
 // The rules of play: whose turn it is, which moves are allowed, and what becomes of a freed piece.
 part proofs/game
 
-import ./ants { Ant, Place, Places, Team, ant_on, destinations, free_stem_square }
+import ./ants {
+  Ant, Place, Places, Team, ant_on, are_apart, can_reach, destinations, free_stem_square,
+}
 import ./grid { Border, Edge, Side, Square, border, is_stem, square_count }
 import ./leaf { Leaf, is_connected, step }
 
@@ -93,14 +95,6 @@ pub spec fn team_load(fates: Fates, team: Team, turn: Turn) -> Int {
   }
 }
 
-spec fn are_apart(places: Places) -> Bool {
-  every one: Ant {
-    every other: Ant {
-      if one != other and places[Int(one)] is :on(_) { places[Int(one)] != places[Int(other)] }
-    }
-  }
-}
-
 // The ants start on the stem. Red moves first, so Black has the two middle places in the line.
 pub fn Game.new(leaf: Leaf) -> Game {
   claim every square: Square {
@@ -151,11 +145,30 @@ pub fn Game.is_over(self) -> Bool {
   @turn == 2 * rounds or @attached_count() == 0
 }
 
+// Until the game is over, a team may rest. Or one of its ants may walk up to three steps to a
+// square that no other ant is on, and bite an uncut edge of it that isn't inside the stem.
+pub spec fn is_allowed(game: Game, move: Move) -> Bool {
+  if game.is_over() { return false }
+  :act(action) = move else return true
+  has_turn(action.ant.team, game.turn)
+    and can_reach(game.leaf.edges, game.places, action.ant, action.to, 3)
+    and (every other: Ant {
+      other == action.ant or game.places[Int(other)] != :on(action.to)
+    })
+    and if action.bite is some(side) {
+      step(game.leaf.edges, action.to, side) is some(next)
+        and not (is_stem(action.to) and is_stem(next))
+    }
+}
+
 pub fn Game.refusal(self, move: Move) -> Refusal? {
+  claim (result is none) == is_allowed(self, move)
+
   if @is_over() { return :game_over }
   :act(action) = move else return none
   if action.ant.team != @mover() { return :not_your_ant }
   if @place(action.ant) is not :on(_) { return :away }
+  proof ants.walk_stays_on_leaf(@leaf, @places, action.ant, action.to, 3)
   if not @leaf.holds(action.to) { return :no_leaf }
   if ant_on(@places, action.to) is some(other) and other != action.ant { return :occupied }
   if not destinations(@leaf, @places, action.ant).has(action.to) { return :out_of_reach }
@@ -169,13 +182,21 @@ fn bite_refusal(leaf: Leaf, square: Square, side: Side) -> Refusal? {
 
 // Every move that the rules allow now.
 pub fn Game.moves(self) -> List<Move> {
+  claim every move in result { is_allowed(self, move) }
+
   if @is_over() { return [] }
   var moves: List<Move> = [:rest]
   for ant in Ant.all {
+    invariant every move in moves { is_allowed(self, move) }
+
     if ant.team != @mover() { continue }
     for to in destinations(@leaf, @places, ant) {
+      invariant every move in moves { is_allowed(self, move) }
+
       moves.push(:act(Action { ant, to }))
       for side in Side.all {
+        invariant every move in moves { is_allowed(self, move) }
+
         if bite_refusal(@leaf, to, side) is none {
           moves.push(:act(Action { ant, to, bite: side }))
         }

@@ -33,12 +33,28 @@ pub data Border { edge: Edge, neighbor: Square }
 
 // Returns none at the rim of the grid.
 pub fn border(square: Square, side: Side) -> Border? {
+  claim result?.neighbor == match side {
+    :up => square_at(column_of(square), row_of(square) - 1)
+    :right => square_at(column_of(square) + 1, row_of(square))
+    :down => square_at(column_of(square), row_of(square) + 1)
+    :left => square_at(column_of(square) - 1, row_of(square))
+  }
+
   match side {
     :up if row_of(square) > 0 => Border { edge: 2 * square - 1, neighbor: square - 1 }
     :down if row_of(square) < rows - 1 => Border { edge: 2 * square + 1, neighbor: square + 1 }
     :left if square >= rows => Border { edge: 2 * (square - rows), neighbor: square - rows }
     :right if square < square_count - rows => Border { edge: 2 * square, neighbor: square + rows }
     else => none
+  }
+}
+
+// Two squares agree on the edge between them, and no other pair has that edge.
+pub proof fn each_edge_joins_one_pair(one: Square, side: Side, other: Square, other_side: Side) {
+  claim if border(one, side) is some(first) and border(other, other_side) is some(second) {
+    (first.edge == second.edge)
+      == ((one, first.neighbor) == (other, second.neighbor)
+        or (one, first.neighbor) == (second.neighbor, other))
   }
 }
 

@@ -34,7 +34,7 @@ proof fn step_goes_both_ways(edges: Edges, square: Square, side: Side) {
   }
 }
 
-proof fn step_stays_connected(edges: Edges, square: Square, side: Side) {
+pub proof fn step_stays_connected(edges: Edges, square: Square, side: Side) {
   require is_connected(edges, square)
   claim if step(edges, square, side) is some(next) { is_connected(edges, next) }
 
