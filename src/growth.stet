@@ -26,6 +26,7 @@ const outlines: List<Outline> = [
 
 pub fn grow(seed: Int) -> Leaf {
   claim terminates
+  claim never panics
 
   var rng = random.new(seed)
   outline = outlines[rng.below(outlines.size)]
