@@ -3,6 +3,7 @@ import random
 import ./ants { Ant }
 import ./game { Action, Game, Move }
 import ./grid { Edge, Side, Square, border, edge_count, square_named }
+import ./growth
 import ./leaf { Edges, Leaf }
 
 pub fn square(name: Str) -> Square { square_named(name) else panic("no such square") }
@@ -51,6 +52,28 @@ pub fn played(cuts: Str, moves: Str) -> Game {
 // Most random moves are bites, so pieces of every kind come free.
 pub fn random_move(game: Game, edit rng: random.Rng) -> Move {
   rng.choice(game.moves()) else panic("the game is over")
+}
+
+// A grown leaf, on which pieces come free far more often if it's ragged.
+pub fn random_leaf(seed: u32, is_ragged: Bool) -> Leaf {
+  var rng = random.new(seed), edges = growth.grow(seed).edges
+  for edit thickness in edges {
+    if is_ragged and thickness == 1 and rng.chance(0.45) { thickness = 0 }
+  }
+
+  Leaf(edges)
+}
+
+// Every position of one game of random moves.
+pub fn random_positions(seed: u32, is_ragged: Bool) -> List<Game> {
+  var rng = random.new(seed), game = Game(random_leaf(seed, is_ragged))
+  var positions: List<Game> = [game]
+  while not game.is_over() {
+    _ = game.play(random_move(game, edit rng))
+    positions.push(game)
+  }
+
+  positions
 }
 
 // These cuts leave the four cells from b1 to c2 hanging by the right side of c1.
