@@ -1,5 +1,6 @@
+import random
 import ./growth
-import ./helpers { five_cells, four_cells, move, played }
+import ./helpers { five_cells, four_cells, move, played, random_leaf, random_move }
 
 // What's told of the last of these moves.
 fn told(game: Game, moves: Str) -> List<Text> {
@@ -43,6 +44,53 @@ test "finishing the rival's outline is a steal, unless it took as many bites" {
   expect told(game, "pip d2 left, rest, pip c3 up, yara d1, rest, yara c1 right").last()
     == "  A steal for Black! Red did most of the cutting."
   expect told(game, "pip d2 left, yara c3 up, pip e2, yara d1, rest, yara c1 right").size == 2
+}
+
+// In each of these, b1 and b2 are cut away first, and then Yara carries off c1 and c2 from beside
+// them.
+test "the rival's cuts for an older piece don't make a steal" {
+  older = "pip d2, rest, pip c1 left, rest, pip c2 left, rest, pip e1"
+  expect told(played(four_cells, ""), "{older}, yara d1, rest, yara c1 right")[1..]
+    == ["  Yara hoists a sail of 2 cells, and sets off home."]
+}
+
+test "the thief's own cuts for an older piece don't excuse a steal" {
+  older = "pip d2 left, yara c2 left, pip c3 up, yara c1 left"
+  expect told(played("b1 left, b2 left, b2 down", ""), "{older}, rest, yara c1 right")[1..] == [
+    "  Yara hoists a sail of 2 cells, and sets off home.",
+    "  A steal for Black! Red did most of the cutting.",
+  ]
+}
+
+test "in random games, a steal is called and recorded just when the rival did more to part the piece" (
+  seed: u32,
+) {
+  var rng = random.new(seed), story = Story(Game(random_leaf(seed, true)))
+  var bites = List<(Team, grid.Square, grid.Square)>(), steals = List<(Team, Turn)>()
+  while not story.game.is_over() {
+    before = story.game
+    chosen = random_move(before, edit rng)
+    lines = story.play(chosen)
+    if chosen is :act(action) and action.bitten() is some(shared) {
+      bites.push((before.mover(), action.to, shared.neighbor))
+      bites.push((before.mover(), shared.neighbor, action.to))
+    }
+
+    parting = bites.filter(((_, inside, outside)) => {
+      before.leaf.holds(inside)
+        and not story.game.leaf.holds(inside)
+        and story.game.leaf.holds(outside)
+    })
+
+    for team in Team.all {
+      is_steal = story.game.score(team) > before.score(team)
+        and 2 * parting.count(bite => bite.0 == team) < parting.size
+      expect lines.any(line => line.contains("A steal for {team.title}!")) == is_steal
+      if is_steal { steals.push((team, before.turn)) }
+    }
+  }
+
+  expect story.steals == steals
 }
 
 test "an ant's return is announced" {
