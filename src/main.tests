@@ -32,6 +32,24 @@ test "bytes that aren't text are a mistake, and the end of the input leaves the 
   })
 }
 
+test "--level sets Black's level, and --watch sets Red's" with scenarios {
+  with_game(() => {
+    var expected = Session(0, :easy, :normal)
+    opening = expected.play_computer() + expected.play_computer() + expected.play_computer()
+    expect run_command("--seed 0 --level easy --watch normal").stdout.contains(opening.join("\n"))
+  })
+}
+
+test "with no options, the level is normal, and the seed that's shown repeats the game"
+    with scenarios {
+  with_game(() => {
+    first = run_command("", input: "rest\nrest\n")
+    heading = first.stdout.lines()[0]
+    seed = heading.strip_prefix("Cut Your Own Sail: leaf ")?.cut(',').0 else panic("no seed")
+    expect run_command("--seed {seed} --level normal", input: "rest\nrest\n") == first
+  })
+}
+
 test "a wrong option is refused" with scenarios {
   with_game(() => {
     run = run_command(each("--level best", "--seed leaf", "--seed 9223372036854775808", "extra"))

@@ -1,6 +1,7 @@
+import random
 import ./ants
 import ./game { rounds, strength, turns_to_carry_home, turns_to_climb_back }
-import ./helpers { four_cells, played }
+import ./helpers { four_cells, played, random_leaf, random_move }
 
 fn sitting_at(game: Game) -> Session { Session { story: Story(game), level: :easy } }
 
@@ -26,6 +27,75 @@ test "a hint can be typed back" {
   expect sitting.answer("hint")[0] == "You could play `p c1 right`:"
   _ = sitting.answer("p c1 right")
   expect sitting.story.game.score(:red) == 4
+}
+
+// On this leaf, each level opens with a different move, from either side.
+const telling_seed = 0
+
+test "the levels can be told apart on the leaf that's used for it" {
+  opening = Game(growth.grow(telling_seed))
+  game = each(opening, opening.after(:rest))
+  expect Set.of(Level.all.map(level => command.spell(computer.choose(game, level)))).size == 3
+}
+
+test "a hint is the hard level's move, whatever the level, and isn't played" {
+  var sitting = Session(telling_seed, each(Level.all))
+  opening = sitting.story.game
+  best = computer.choose(opening, :hard)
+  expect sitting.answer("hint")[0] == "You could play `{command.spell(best)}`:"
+  expect sitting.story.game == opening
+}
+
+test "each side that the computer plays has its own level" {
+  (red, black) =
+    each((Level.easy, Level.hard), (Level.hard, Level.normal), (Level.normal, Level.easy))
+  var watched = Session(telling_seed, black, red), playing = Session(telling_seed, black)
+  opening = watched.story.game
+  _ = watched.play_computer()
+  expect watched.story.game == opening.after(computer.choose(opening, red))
+
+  _ = playing.answer("rest")
+  playing.stand_in = each(none, some(red))
+  before = playing.story.game
+  _ = playing.play_computer()
+  expect playing.story.game == before.after(computer.choose(before, black))
+}
+
+test "a refused move is explained, whether it's played or only tried" {
+  var sitting = sitting_at(played(four_cells, "pip d2, rest, pip c1 right, rest"))
+  (line, explanation) = each(
+    ("z c3", "She isn't one of yours. Your ants are P and Q."),
+    ("p e4", "She isn't back on the leaf yet."),
+    ("q b2", "There's no leaf there to stand on."),
+    ("q c4", "Another ant is standing there."),
+    ("q f4", "She can't get there in three steps, without crossing a cut or a rival."),
+    ("q b3 up", "There's nothing to bite on that side."),
+    ("q left", "The stem itself is too tough to bite."),
+  )
+  expect sitting.answer(each("", "try ") + line) == [explanation]
+}
+
+test "all game long, the player is shown the leaf as it is, and `try` tells the truth" (seed: u32) {
+  set_time_limit(120s)  // The computer is slow in a test build.
+  var rng = random.new(seed), sitting = sitting_at(Game(random_leaf(seed, true)))
+  var shown = sitting.board()
+  while not sitting.is_over() {
+    game = sitting.story.game
+    expect sitting.awaits_player()
+      == (game.turn % 2 == 0 and (game.place(:pip) is :on(_) or game.place(:quill) is :on(_)))
+    if not sitting.awaits_player() {
+      shown = sitting.play_computer()
+      continue
+    }
+
+    drawing = picture.draw(game)
+    expect shown.last_items(drawing.size) == drawing and sitting.answer("look")[1..] == drawing
+    chosen = random_move(game, edit rng)
+    foretold = sitting.answer("try {command.spell(chosen)}")
+    shown = sitting.answer(command.spell(chosen))
+    expect foretold[1..] == shown.map(line => "  {line}")
+    expect sitting.story.game == game.after(chosen)
+  }
 }
 
 test "the player isn't asked while both ants are away" {
