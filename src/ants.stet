@@ -101,7 +101,6 @@ pub fn destinations(leaf: Leaf, places: Places, ant: Ant) -> List<Square> {
   :on(start) = places[Int(ant)] else return []
   var reached: List<Square> = [start], explored = 0
   for taken in 0..steps_per_turn {
-    invariant 0 <= explored <= reached.size
     invariant every square: Square {
       reached.has(square) == can_reach(leaf.edges, places, ant, square, taken)
     }
@@ -113,14 +112,11 @@ pub fn destinations(leaf: Leaf, places: Places, ant: Ant) -> List<Square> {
     spec known = reached
     frontier_end = reached.size
     for at in explored..frontier_end {
-      invariant known.is_prefix_of(reached)
       invariant every square in reached { can_reach(leaf.edges, places, ant, square, taken + 1) }
       invariant every from in known[..at] { is_explored(leaf.edges, places, ant, reached, from) }
 
       for tried, side in Side.all {
-        invariant known.is_prefix_of(reached)
         invariant every square in reached { can_reach(leaf.edges, places, ant, square, taken + 1) }
-        invariant every from in known[..at] { is_explored(leaf.edges, places, ant, reached, from) }
         invariant every done in Side.all[..tried] {
           if step(leaf.edges, known[at], done) is some(next) {
             reached.has(next) or is_barred(places, ant, next)

@@ -191,12 +191,8 @@ pub fn Game.moves(self) -> List<Move> {
 
     if ant.team != @mover() { continue }
     for to in destinations(@leaf, @places, ant) {
-      invariant every move in moves { is_allowed(self, move) }
-
       moves.push(:act(Action { ant, to }))
       for side in Side.all {
-        invariant every move in moves { is_allowed(self, move) }
-
         if bite_refusal(@leaf, to, side) is none {
           moves.push(:act(Action { ant, to, bite: side }))
         }

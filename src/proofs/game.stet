@@ -32,7 +32,4 @@ spec fn run_before(at: Int, piece: Piece, rank: Int) -> Int {
 proof fn same_cells_count_the_same(one: Game, other: Game) {
   require every square: Square { (one.fates[square] is none) == (other.fates[square] is none) }
   claim counted(one) == counted(other)
-
-  prove counted(one) == one.fates.count(fate => fate is not none)
-  prove counted(other) == other.fates.count(fate => fate is not none)
 }
