@@ -32,7 +32,18 @@ test "bytes that aren't text are a mistake, and the end of the input leaves the 
   })
 }
 
-test "--level sets Black's level, and --watch sets Red's" with scenarios {
+// On leaf 0, each level has an opening of its own.
+test "--level sets Black's level" with scenarios {
+  with_game(() => {
+    level = each(Level.all)
+    var expected = Session(0, level)
+    opening = expected.answer("rest") + expected.play_computer()
+    expect run_command("--seed 0 --level {level.name}", input: "rest\n").stdout
+      .contains(opening.join("\n"))
+  })
+}
+
+test "--watch sets Red's level" with scenarios {
   with_game(() => {
     var expected = Session(0, :easy, :normal)
     opening = expected.play_computer() + expected.play_computer() + expected.play_computer()

@@ -116,6 +116,18 @@ test "the verdict names the team that carried more" {
   expect verdict(played(around, "pip e4 right")) == "The stem is bare, and it's a draw."
 }
 
+test "a stem that's stripped on the very last turn is bare, and the closing lines say so" {
+  around = ["a4", "b4", "c4", "d4", "e4"].map(name => "{name} up, {name} down").join(",")
+  game = played(around, "pip f4" + ", rest".repeat(58) + ", yara e4 right")
+  expect sitting_at(game).closing().last_items(2)
+    == ["Red 0, Black 0.  79 dropped, 0 still attached.", "The stem is bare, and it's a draw."]
+}
+
+test "a sail that's lifted on the very last turn counts" {
+  game = played(four_cells, "rest,".repeat(57) + "yara d2, rest, yara c1 right")
+  expect verdict(game) == "Dusk falls, and Black wins by 4 cells."
+}
+
 test "the help gives the rules' own numbers" {
   expect help.contains(
     each(

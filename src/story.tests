@@ -31,6 +31,16 @@ test "each way that a piece can go" {
     == ["  Too heavy! A piece of 5 cells drops to the ground, with Pip on it."]
 }
 
+test "every rider is named" {
+  three_aboard = played(five_cells, "pip d2, rest, pip b1, yara d1, quill d3, yara c2")
+  expect told(three_aboard, "quill c1 right")[1]
+    == "  A piece of 5 cells is torn into sails: 2 for Quill, 2 for Pip and 1 for Yara."
+
+  nine_cells = "a3 down, b3 down, c3 down, c3 right, c2 right"
+  expect told(played(nine_cells, "pip d2, rest, pip b1, rest, quill d3, rest"), "quill c1 right")[1]
+    == "  Too heavy! A piece of 9 cells drops to the ground, with Quill and Pip on it."
+}
+
 test "boarding a piece that the rival cut is a steal" {
   game = played(five_cells, "pip e1, yara d1, rest, yara b1")
   expect told(game, "pip c1 right")[1..] == [
@@ -96,4 +106,10 @@ test "in random games, a steal is called and recorded just when the rival did mo
 test "an ant's return is announced" {
   game = played(four_cells, "pip d2, rest, pip c1 right, rest, rest, rest, rest")
   expect told(game, "rest") == ["Black rests.", "Pip is back on the stem, at e4."]
+}
+
+test "a return at dusk isn't announced" {
+  game =
+    played(four_cells, "rest,".repeat(52) + "pip d2, rest, pip c1 right, rest, rest, rest, rest")
+  expect game.place(:pip) == :homeward(60) and told(game, "rest") == ["Black rests."]
 }
