@@ -44,13 +44,41 @@ These hold for every leaf and every move, in the calls that return.
   decided once, and the counts always add up to the same total.
 - A cell comes free exactly when no path of uncut edges leads from it to the stem any more. A bite
   thins only its own edge, and only by one.
-- A freed piece is carried by ants who were standing on it if it has at most four cells for each of
-  them. Otherwise it drops, and they fall. Any other ant on the leaf stays on it.
-- No ant stands on thin air or on another ant, and a refused move changes nothing.
-- The computer's move is always allowed, and never drops one of its own ants.
+- A freed piece is carried by the ants who were standing on it if it has at most four cells for each
+  of them. Otherwise it drops, and they fall. Any other ant on the leaf stays on it.
+- No ant ever carries more than four cells. Shares differ by one cell at most, and nobody gets more
+  than the biter if she rides, or else than her teammate if she does. A team's score grows by just
+  what its own ants carry.
+- A rider misses two of her team's turns if she carries, and six if she falls. Nothing that happens
+  meanwhile changes that, and she comes back to the farthest free square of the stem.
+- Until the game is over, a move is allowed exactly when it's a rest, or a walk and a bite that keep
+  to the rules above. A refused move changes nothing. No ant stands on thin air or on another ant.
+- The game is over exactly when 30 rounds have been played or the stem is bare, so none has more
+  than 60 moves. Until then there's always a move to make.
+- The move that the computer plays is always allowed, and never drops one of its own ants.
+- A typed line changes the game only if it's read as a move that's allowed, and then plays that
+  move. `try` and `hint` play nothing.
+- Growing a leaf and playing a move always finish, and never panic. Answering a line and playing
+  the computer's turn never loop forever.
+
+### Where the proofs stop
+- They take as given which squares are the stem, and which ants are on which team. They say nothing
+  of how thick a grown leaf's edges are.
+- They begin once a line has been read as a command, and end before anything is put into words or
+  drawn. The loop in `main`, which asks for each turn, is outside them too.
+- A computer that always rested would satisfy them.
 
 ## What's only tested
-- Which squares are neighbors, how far an ant can walk, and which moves are refused.
-- That riders get even shares of at most four cells, how long they're away, and when the game ends.
-- That the computer takes steals, and that each level beats the one below it on a few leaves.
-- Growing the leaf, that a seed repeats its game, reading commands, and all that's printed.
+- All that's printed. In random games, the drawn leaf is read back at every turn and compared with
+  the game's cells, edges and ants, and each round that's promised with the one in which the ant
+  really comes back. The closing map, the parade, the steals, `try` and color are compared with
+  random games too. The other messages have examples.
+- Who gets the other odd cells, for every set of riders, every biter and every size up to 17.
+- That the computer considers every move and takes steals, that each level beats the one below it on
+  a few leaves, that each side plays at the level chosen for it, and that a hint is the hard level's.
+- The shape and veins of a grown leaf, that a seed repeats its game, reading commands and options,
+  and naming the winner.
+
+## What's checked as it runs
+Arithmetic and indexes in the computer's search, in reading commands and in the drawing aren't all
+proved safe. A slip there would stop the program with a panic.
