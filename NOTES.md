@@ -12,10 +12,11 @@
 1. Every cell is attached, carried home or dropped, and is never counted twice.
 2. A piece comes free exactly when it loses its last connection to the stem.
 3. A freed piece goes to the ants standing on it if they can carry it, whoever bit it free.
-   Otherwise it drops, and they drop with it.
+   Otherwise it drops, and they drop with it. No ant carries more than four cells.
 4. The computer never drops its own ant when it has a harmless move.
 5. No ant stands on thin air or on another ant, and a move that's refused costs nothing.
 6. The same seed and the same moves give the same game, and every game ends.
+7. The drawn leaf shows the game's own cells, edges and ants whenever the player is asked to move.
 
 ## Other rules
 - When a shared piece doesn't divide evenly, the odd cells go to its riders in this order: the

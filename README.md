@@ -58,8 +58,8 @@ These hold for every leaf and every move, in the calls that return.
 - The move that the computer plays is always allowed, and never drops one of its own ants.
 - A typed line changes the game only if it's read as a move that's allowed, and then plays that
   move. `try` and `hint` play nothing.
-- Growing a leaf and playing a move always finish, and never panic. Answering a line and playing
-  the computer's turn never loop forever.
+- Growing a leaf and working out what a move does always finish, and never panic. Answering a line
+  and playing the computer's turn never loop forever.
 
 ### Where the proofs stop
 - They take as given which squares are the stem, and which ants are on which team. They say nothing
@@ -75,7 +75,7 @@ These hold for every leaf and every move, in the calls that return.
   random games too. The other messages have examples.
 - Who gets the other odd cells, for every set of riders, every biter and every size up to 17.
 - That the computer considers every move and takes steals, that each level beats the one below it on
-  a few leaves, that each side plays at the level chosen for it, and that a hint is the hard level's.
+  a few leaves, that each side plays at its chosen level, and that a hint is the hard level's move.
 - The shape and veins of a grown leaf, that a seed repeats its game, reading commands and options,
   and naming the winner.
 
