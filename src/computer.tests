@@ -59,3 +59,25 @@ test "the easy level gathers a good part of a leaf against a rival who rests" {
 
   expect game.score(:black) >= 18
 }
+
+// Red stands still for this many rounds. Returns how many of them Black played without biting.
+fn idle_turns(start: Game, level: Level, rounds: Int) -> Int {
+  var game = start, idle = 0
+  while game.turn < start.turn + 2 * rounds {
+    chosen = if game.mover() == :red { Move.rest } else { choose(game, level) }
+    has_bitten = chosen is :act(action) and action.bite is not none
+    if game.mover() == :black and game.has_ant_on_leaf(:black) and not has_bitten { idle += 1 }
+    _ = game.play(chosen)
+  }
+
+  idle
+}
+
+test "it doesn't wait outside a piece whose only doorway a rival holds" {
+  game = played(four_cells, "pip d2, yara e2, pip d1")
+  expect idle_turns(game, :easy, 10) <= 2
+}
+
+test "it doesn't wait for one of its ants to step onto the other's square" {
+  expect idle_turns(Game(growth.grow(99)), :easy, 28) <= 4
+}
