@@ -136,7 +136,7 @@ pub fn destinations(leaf: Leaf, places: Places, ant: Ant) -> List<Square> {
 
 // A rival bars the way, except on the stem, where she could otherwise trap an ant who has come
 // back.
-fn can_pass(places: Places, walker: Ant, square: Square) -> Bool {
+pub fn can_pass(places: Places, walker: Ant, square: Square) -> Bool {
   other = ant_on(places, square) else return true
   other.team == walker.team or is_stem(square)
 }

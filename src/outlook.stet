@@ -1,7 +1,7 @@
 // Guesses how well a team stands, in cells. Only the computer's skill depends on this.
 //
 // Effort is counted in steps, with a turn as three, so that each step toward a piece is progress.
-import ./ants { Ant, Team, free_stem_square, steps_per_turn }
+import ./ants { Ant, Team, can_pass, free_stem_square, steps_per_turn }
 import ./game { Game, rounds, strength }
 import ./grid { Side, Square, square_count }
 import ./leaf { Leaf, step }
@@ -105,7 +105,7 @@ fn Journey.new(game: Game, ant: Ant) -> Journey {
     :homeward(back) | :fallen(back) => ((back - game.turn) / 2, free_stem_square(game.places))
   }
 
-  Journey { wait, steps: steps_from(game.leaf, start) }
+  Journey { wait, steps: steps_from(game, ant, start) }
 }
 
 fn Journey.steps_onto(self, plan: Plan) -> Int {
@@ -126,19 +126,25 @@ fn Journey.steps_to_outline(self, leaf: Leaf, plan: Plan) -> Int {
 // No walk is this long.
 const unreachable = square_count
 
-fn steps_from(leaf: Leaf, start: Square) -> [Int; square_count] {
+// A square that a rival bars the way to is unreachable, and so is one that another ant is on.
+// Otherwise the computer would wait for a piece that seems close, and that no move brings closer.
+fn steps_from(game: Game, ant: Ant, start: Square) -> [Int; square_count] {
   var steps = [unreachable; square_count], queue = [start; square_count], queued = 1, at = 0
   steps[start] = 0
   while at < queued {
     square = queue[at]
     at += 1
     for side in Side.all {
-      next = step(leaf.edges, square, side) else continue
-      if steps[next] < unreachable { continue }
+      next = step(game.leaf.edges, square, side) else continue
+      if steps[next] < unreachable or not can_pass(game.places, ant, next) { continue }
       steps[next] = steps[square] + 1
       queue[queued] = next
       queued += 1
     }
+  }
+
+  for other in Ant.all {
+    if other != ant and game.place(other) is :on(taken) { steps[taken] = unreachable }
   }
 
   steps
