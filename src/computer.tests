@@ -81,3 +81,8 @@ test "it doesn't wait outside a piece whose only doorway a rival holds" {
 test "it doesn't wait for one of its ants to step onto the other's square" {
   expect idle_turns(Game(growth.grow(99)), :easy, 28) <= 4
 }
+
+test "it doesn't wait all day for a rival to move away" {
+  set_time_limit(120s)  // The computer is slow in a test build.
+  expect idle_turns(Game(growth.grow(464)), :normal, 12) <= 2
+}
