@@ -1,7 +1,7 @@
 import random
 import ./game { Turn }
 import ./growth
-import ./helpers { four_cells, move, played, random_move }
+import ./helpers { four_cells, move, played, random_move, random_positions }
 
 fn reply(game: Game, level: Level) -> Game { game.after(choose(game, level)) }
 
@@ -85,4 +85,25 @@ test "it doesn't wait for one of its ants to step onto the other's square" {
 test "it doesn't wait all day for a rival to move away" {
   set_time_limit(120s)  // The computer is slow in a test build.
   expect idle_turns(Game(growth.grow(464)), :normal, 12) <= 2
+}
+
+// Standoffs are commonest on a ragged leaf.
+test "it never passes up progress just to wait" (seed: u32) {
+  set_time_limit(120s)  // The computer is slow in a test build.
+  for game in random_positions(seed, true) {
+    if game.is_over() { continue }
+    chosen = choose(game, :normal)
+    if chosen is :act(action) and action.bite is not none { continue }
+    if prospects(game, [chosen]) > prospects(game, [:rest]) { continue }
+    harmless = game.moves().filter(move => not drops_own_ant(game, game.after(move)))
+    expect prospects(game, harmless) == prospects(game, [:rest])
+  }
+}
+
+// How well the mover seems to stand after the best of these moves, without looking ahead.
+fn prospects(game: Game, moves: [Move]) -> F64 {
+  pieces = plans.find(game.leaf, 2 * strength)
+  worths =
+    moves.map(move => outlook.worth(game.after(move), game.mover(), pieces, Level.normal.wariness))
+  worths.max_by(worth => worth) else panic("no moves")
 }
