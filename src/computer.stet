@@ -19,6 +19,11 @@ const reply_width = 4
 // up.
 const haste = 0.5
 
+// What it costs to wait when there's progress to be made. A rival who could answer that progress
+// makes waiting look best on every turn, so this is more than any piece is worth. It's less than a
+// win, so that the computer still waits if the alternative is to lose the game.
+const waiting_cost = outlook.victory / 2.0
+
 pub fn choose(game: Game, level: Level) -> Move {
   require not game.is_over()
   claim terminates
@@ -34,11 +39,15 @@ pub fn choose(game: Game, level: Level) -> Move {
   }
 
   search = Search { team: game.mover(), level, plans: plans.find(game.leaf, 2 * strength) }
+  options = search.options(game, level.width)
+  standstill = search.glance(game.after(:rest) catch _ { panic("a rest was refused") })
+  can_progress = options.any(option => option.worth > standstill)
   var best = Move.rest, best_worth = -F64.infinity()
-  for option in search.options(game, level.width) {
+  for option in options {
     invariant if game.after(best) returns next { not drops_own_ant(game, next) }
 
-    in_hand = haste * option.worth
+    is_waiting = option.worth <= standstill and not is_bite(option.move)
+    in_hand = haste * option.worth - if is_waiting and can_progress { waiting_cost } else { 0.0 }
     to_beat = best_worth - in_hand
     foreseen = search.foresee(option, level.depth - 1, to_beat, F64.infinity())
     if foreseen > to_beat {
@@ -49,6 +58,8 @@ pub fn choose(game: Game, level: Level) -> Move {
 
   best
 }
+
+fn is_bite(move: Move) -> Bool { move is :act(action) and action.bite is not none }
 
 fn drops_own_ant(before: Game, after: Game) -> Bool {
   before.mover()
@@ -61,6 +72,8 @@ type Search { team: Team, level: Level, plans: List<Plan> }
 
 // A move, the game that it leads to, and what that seems to be worth at a glance.
 type Option { move: Move, next: Game, worth: F64 }
+
+fn Search.glance(self, game: Game) -> F64 { outlook.worth(game, @team, @plans, @level.wariness) }
 
 // Returns the moves that look best for the mover, best first. A rival may give up her own ant to
 // bring down ours, so only our own moves have to be harmless.
@@ -80,7 +93,7 @@ fn Search.options(self, game: Game, width: Int) -> List<Option> {
   for move in game.moves() {
     next = game.after(move) catch _ { panic("a listed move was refused") }
     if is_ours and drops_own_ant(game, next) { continue }
-    worth = outlook.worth(next, @team, @plans, @level.wariness)
+    worth = @glance(next)
     at = options.partition_point(other => if is_ours {
       other.worth >= worth
     } else {

@@ -95,9 +95,27 @@ test "it never passes up progress just to wait" (seed: u32) {
     chosen = choose(game, :normal)
     if chosen is :act(action) and action.bite is not none { continue }
     if prospects(game, [chosen]) > prospects(game, [:rest]) { continue }
-    harmless = game.moves().filter(move => not drops_own_ant(game, game.after(move)))
-    expect prospects(game, harmless) == prospects(game, [:rest])
+    safe = game.moves().filter(move => {
+      next = game.after(move)
+      not drops_own_ant(game, next) and not can_be_lost(next, game.mover())
+    })
+
+    expect prospects(game, safe + [:rest]) == prospects(game, [:rest])
   }
+}
+
+test "it would rather wait than let the rival end the game and win" {
+  around = ["a4", "b4", "c4", "d4", "e4"].map(name => "{name} down").join(",")
+  three_cells = "a4 up, b4 up, d4 up, e4 right, c3 left, c3 up, d3 up, e3 up, e3 right"
+  game = played("{around}, {three_cells}", "quill d3, zed c3 right, pip c4, yara a4, rest")
+  expect can_be_lost(game.after(move("zed c3 down")), :black)
+  expect not can_be_lost(reply(game, :normal), :black)
+}
+
+// The team has lost, or could lose by the next move.
+fn can_be_lost(game: Game, team: Team) -> Bool {
+  positions = [game] + game.moves().map(move => game.after(move))
+  positions.any(next => next.is_over() and next.score(team) < next.score(team.rival()))
 }
 
 // How well the mover seems to stand after the best of these moves, without looking ahead.

@@ -18,7 +18,7 @@ const envy = 0.5
 const boarding_chance = 0.15
 
 // What a win is worth, on top of its cells.
-const victory = 100.0
+pub const victory = 100.0
 
 // What it costs a team to be without an ant for a turn.
 const absence_cost = 0.1
