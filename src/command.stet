@@ -50,6 +50,17 @@ fn parse_side(word: Str) -> Side {
 fn is_word_for(word: Str, name: Str) -> Bool { word == name or word == name[..1] }
 
 pub fn Order.move(self, game: Game) -> Move {
+  // It's the ant, the square and the side that were typed.
+  claim match self {
+    :rest => succeeds and result == :rest
+    :send(ant, some(to), bite) => succeeds and result == :act(Action { ant, to, bite })
+    :send(ant, none, bite) => if ant.team == game.mover() and game.place(ant) is :on(to) {
+      succeeds and result == :act(Action { ant, to, bite })
+    } else {
+      fails
+    }
+  }
+
   :send(ant, to, bite) = self else return :rest
   if to is some(square) { return :act(Action { ant, to: square, bite }) }
   if ant.team != game.mover() { fail Refusal.not_your_ant }

@@ -97,6 +97,8 @@ pub spec fn team_load(fates: Fates, team: Team, turn: Turn) -> Int {
 
 // The ants start on the stem. Red moves first, so Black has the two middle places in the line.
 pub fn Game.new(leaf: Leaf) -> Game {
+  claim result.turn == 0 and result.leaf.edges == leaf.edges
+  claim every ant: Ant { result.place(ant) is :on(square) and is_stem(square) }
   claim every square: Square {
     result.fates[square]
       == if leaf.holds(square) and not is_stem(square) { some(Fate.attached) } else { none }

@@ -2,7 +2,7 @@
 import ./ants { Ant }
 import ./command { Order }
 import ./computer { Level }
-import ./game { Game, Move, Refusal }
+import ./game { Game, Move, Refusal, has_turn }
 import ./growth
 import ./parade
 import ./picture
@@ -14,6 +14,8 @@ const help: Str = embed "help.txt"
 pub type Session { story: Story, level: Level, stand_in: Level? = none, has_quit: Bool = false }
 
 pub fn Session.new(seed: Int, level: Level, stand_in: Level? = none) -> Session {
+  claim result.story.game.turn == 0 and not result.has_quit
+
   Session { story: Story(Game(growth.grow(seed))), level, stand_in }
 }
 
@@ -28,7 +30,14 @@ pub fn Session.board(self) -> List<Text> { [""] + picture.draw(@story.game) }
 
 // Plays a turn that isn't the player's.
 pub fn Session.play_computer(edit self) -> List<Text> {
+  proved require not @has_quit and not @story.game.is_over()
+
+  // The computer takes Red's turn only as a stand-in, or to pass while both its ants are away.
+  proved require @stand_in is not none
+    or has_turn(:black, @story.game.turn)
+    or every ant in [Ant.pip, :quill] { @story.game.place(ant) is not :on(_) }
   claim terminates
+  claim identical(self, Session { ..old self, story: @story })
   claim @story.game.turn == old @story.game.turn + 1
 
   // The move that's really played drops none of the mover's ants.
@@ -52,7 +61,13 @@ pub fn Session.play_computer(edit self) -> List<Text> {
 
 // Carries out a line that the player typed. Only a move that's allowed uses up the turn.
 pub fn Session.answer(edit self, line: Str) -> List<Text> {
+  // The player never moves for Black.
+  proved require not @story.game.is_over() and has_turn(:red, @story.game.turn)
   claim terminates
+
+  // Only `quit` ends the sitting early, and no line changes a level.
+  claim @has_quit == (old @has_quit or command.parse(line) returns :quit)
+  claim @level == old @level and @stand_in == old @stand_in
   claim if command.parse(line) returns :play(order)
       and order.move(old @story.game) returns move
       and (old @story.game).after(move) returns next {
