@@ -27,6 +27,7 @@ const waiting_cost = outlook.victory / 2.0
 pub fn choose(game: Game, level: Level) -> Move {
   require not game.is_over()
   claim terminates
+  claim never panics except ["deep recursion"]  // It's only as deep as the level's `depth`.
   claim game.refusal(result) is none
 
   // None of the mover's ants falls. Resting is harmless, so there's always such a move.

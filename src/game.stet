@@ -67,10 +67,10 @@ pub type Game {
     if @places[Int(ant)] is :on(square) { @leaf.holds(square) }
   }
   claim are_apart(@places)
-  // An ant who is away is never overdue, and is due on one of her own team's turns.
+  // An ant who is away is due within seven rounds, on one of her own team's turns.
   claim every ant: Ant {
     if @places[Int(ant)] is :homeward(back) | :fallen(back) {
-      back > @turn and has_turn(ant.team, back)
+      @turn < back <= @turn + 14 and has_turn(ant.team, back)
     }
   }
   // No ant has ever set off with more than four cells, and each sail is from a turn that's past.

@@ -2,7 +2,7 @@
 //
 // Effort is counted in steps, with a turn as three, so that each step toward a piece is progress.
 import ./ants { Ant, Team, can_pass, free_stem_square, steps_per_turn }
-import ./game { Game, rounds, strength }
+import ./game { Game, Turn, rounds, strength }
 import ./grid { Side, Square, square_count }
 import ./leaf { Leaf, step }
 import ./plans { Plan }
@@ -57,7 +57,7 @@ fn Prospects.consider(edit self, plan: Plan, worth: F64) {
 fn Prospects.worth(self) -> F64 { 0.8 * @best + 0.2 * @best_alone }
 
 // What a piece is worth to a team that sets out to cut it.
-fn promise(leaf: Leaf, plan: Plan, bites: Int, crew: Crew, rivals: Crew) -> F64 {
+fn promise(leaf: Leaf, plan: Plan, bites: Size, crew: Crew, rivals: Crew) -> F64 {
   [one, other] = crew.journeys
   travel = min(approach(leaf, plan, one, other), approach(leaf, plan, other, one))
   effort = steps_per_turn * bites + travel
@@ -84,7 +84,7 @@ fn approach(leaf: Leaf, plan: Plan, biter: Journey, helper: Journey) -> Int {
   if plan.cells.size <= strength { walk } else { walk + helper.steps_onto(plan) }
 }
 
-type Crew { journeys: [Journey; 2], turns_left: Int }
+type Crew { journeys: [Journey; 2], turns_left: Turn }
 
 fn Crew.new(game: Game, team: Team) -> Crew {
   [one, other] = team.members()
@@ -97,7 +97,7 @@ fn Crew.new(game: Game, team: Team) -> Crew {
 fn Crew.turns_missed(self) -> Int { @journeys.sum(journey => journey.wait) }
 
 // The turns that an ant has still to miss, and then her steps to each square.
-type Journey { wait: Int, steps: [Int; square_count] }
+type Journey { wait: Turn, steps: [Steps; square_count] }
 
 fn Journey.new(game: Game, ant: Ant) -> Journey {
   (wait, start) = match game.place(ant) {
@@ -126,15 +126,24 @@ fn Journey.steps_to_outline(self, leaf: Leaf, plan: Plan) -> Int {
 // No walk is this long.
 const unreachable = square_count
 
+type Steps = Int where 0 <= it <= unreachable
+
 // A square that a rival bars the way to is unreachable, and so is one that another ant is on.
 // Otherwise the computer would wait for a piece that seems close, and that no move brings closer.
-fn steps_from(game: Game, ant: Ant, start: Square) -> [Int; square_count] {
-  var steps = [unreachable; square_count], queue = [start; square_count], queued = 1, at = 0
+fn steps_from(game: Game, ant: Ant, start: Square) -> [Steps; square_count] {
+  var steps: [Steps; square_count] = [unreachable; square_count]
+  var queue = [start; square_count], queued = 1, at = 0
   steps[start] = 0
   while at < queued {
+    invariant queued == steps.count(each => each < unreachable)
+    invariant every rank in 0..queued { steps[queue[rank]] <= rank }
+
     square = queue[at]
     at += 1
     for side in Side.all {
+      invariant queued == steps.count(each => each < unreachable)
+      invariant every rank in 0..queued { steps[queue[rank]] <= rank }
+
       next = step(game.leaf.edges, square, side) else continue
       if steps[next] < unreachable or not can_pass(game.places, ant, next) { continue }
       steps[next] = steps[square] + 1

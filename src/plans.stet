@@ -10,7 +10,7 @@ pub data Plan { cells: List<Square>, outline: List<Door> }
 pub data Door { edge: Edge, cell: Square }
 
 // Returns the bites that would free the piece, or none if part of it has gone.
-pub fn Plan.bites_left(self, leaf: Leaf) -> Int? {
+pub fn Plan.bites_left(self, leaf: Leaf) -> Size? {
   if not @cells.all(cell => leaf.holds(cell)) { return none }
   @outline.sum(door => Int(leaf.edges[door.edge]))
 }
@@ -20,7 +20,7 @@ const wasted_bites = 4
 
 // There are far too many pieces to list, so this grows them a cell at a time. At each size, it
 // keeps the cheapest one that it has found around each cell.
-pub fn find(leaf: Leaf, max_cells: Int) -> List<Plan> {
+pub fn find(leaf: Leaf, max_cells: Size) -> List<Plan> {
   var patches = List<Patch>(), plans = List<Plan>()
   for square in 0..square_count {
     if leaf.holds(square) and not is_stem(square) { patches.push(Patch {}.with_cell(leaf, square)) }
@@ -39,17 +39,19 @@ pub fn find(leaf: Leaf, max_cells: Int) -> List<Plan> {
 
 // A piece that's being grown, with its cells in the grid's order.
 type Patch { cells: List<Square> = [], bites: Int = 0 }
+  // A cell has four sides, and each takes three bites at most.
+  claim @bites.abs() <= 12 * @cells.size
 
 fn Patch.with_cell(self, leaf: Leaf, cell: Square) -> Patch {
-  var grown = copy self
+  var cells = @cells, bites = @bites
   for side in Side.all {
     shared = border(cell, side) else continue
     thickness = Int(leaf.edges[shared.edge])
-    grown.bites += if @cells.has(shared.neighbor) { -thickness } else { thickness }
+    bites += if @cells.has(shared.neighbor) { -thickness } else { thickness }
   }
 
-  grown.cells.insert(@cells.partition_point(other => other < cell), cell)
-  grown
+  cells.insert(@cells.partition_point(other => other < cell), cell)
+  Patch { cells, bites }
 }
 
 fn Patch.extensions(self, leaf: Leaf) -> List<Patch> {
