@@ -10,6 +10,7 @@ const marcher_width = 12
 
 // One trip home.
 type Marcher { ant: Ant, sail: List<Square>, is_stolen: Bool }
+  claim not @sail.is_empty()
 
 pub fn draw(story: Story) -> List<Text> {
   var lines = draw_map(story.game)
@@ -73,6 +74,7 @@ fn marchers_of(story: Story, team: Team) -> List<Marcher> {
 fn draw_file(marchers: [Marcher]) -> List<Text> {
   figures = marchers.map(draw_marcher)
   height = figures.map(figure => figure.size).max() else 0
+  prove every figure in figures { figure.size <= height }
   var lines = List.filled(height, Text("  "))
   for figure in figures {
     standing = List.filled(height - figure.size, Text("")) + figure
@@ -101,8 +103,11 @@ fn draw_marcher(marcher: Marcher) -> List<Text> {
 // A sail keeps the shape that it had on the leaf. One that was torn from a shared piece may be in
 // scraps, so the gaps between them are closed.
 fn draw_sail(cells: [Square]) -> List<Text> {
+  claim if not cells.is_empty() { not result.is_empty() }
+
   used_columns = Set.of(cells.map(column_of)).keys().sorted()
   used_rows = Set.of(cells.map(row_of)).keys().sorted()
+  prove if not cells.is_empty() { used_rows.has(row_of(cells[0])) }
   used_rows.map(row => {
     used_columns
       .map(column => if square_at(column, row) is some(cell) and cells.has(cell) {

@@ -37,6 +37,7 @@ pub fn Session.play_computer(edit self) -> List<Text> {
     or has_turn(:black, @story.game.turn)
     or every ant in [Ant.pip, :quill] { @story.game.place(ant) is not :on(_) }
   claim terminates
+  claim never panics except ["deep recursion"]
   claim identical(self, Session { ..old self, story: @story })
   claim @story.game.turn == old @story.game.turn + 1
 
@@ -64,6 +65,7 @@ pub fn Session.answer(edit self, line: Str) -> List<Text> {
   // The player never moves for Black.
   proved require not @story.game.is_over() and has_turn(:red, @story.game.turn)
   claim terminates
+  claim never panics except ["deep recursion"]
 
   // Only `quit` ends the sitting early, and no line changes a level.
   claim @has_quit == (old @has_quit or command.parse(line) returns :quit)
@@ -107,6 +109,8 @@ fn Session.preview(self, move: Move) -> List<Text> {
 }
 
 pub fn Session.closing(self) -> List<Text> {
+  claim never panics
+
   [""] + parade.draw(@story) + ["", picture.tally(@story.game), verdict(@story.game)]
 }
 
