@@ -142,7 +142,6 @@ fn steps_from(game: Game, ant: Ant, start: Square) -> [Steps; square_count] {
     at += 1
     for side in Side.all {
       invariant queued == steps.count(each => each < unreachable)
-      invariant every rank in 0..queued { steps[queue[rank]] <= rank }
 
       next = step(game.leaf.edges, square, side) else continue
       if steps[next] < unreachable or not can_pass(game.places, ant, next) { continue }

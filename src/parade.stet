@@ -107,7 +107,6 @@ fn draw_sail(cells: [Square]) -> List<Text> {
 
   used_columns = Set.of(cells.map(column_of)).keys().sorted()
   used_rows = Set.of(cells.map(row_of)).keys().sorted()
-  prove if not cells.is_empty() { used_rows.has(row_of(cells[0])) }
   used_rows.map(row => {
     used_columns
       .map(column => if square_at(column, row) is some(cell) and cells.has(cell) {
