@@ -41,6 +41,8 @@ fn play(edit sitting: Session) {
 }
 
 fn main() -> u8 {
+  claim never panics except ["deep recursion"]  // Only the computer's search recurses.
+
   options = cli.read<Options>("sail") catch e { return cli.report(e) }
   seed = options.seed else Random.below(random_seeds)
   Console.print("Cut Your Own Sail: leaf {seed}, against the {options.level.name} computer.")
