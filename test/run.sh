@@ -15,10 +15,10 @@ lead() {
     END { print lead }' game
 }
 
-# Each level takes more cells than the one below it, over three leaves from both sides.
+# Each level takes more cells than the one below it, over $LEAVES leaves from both sides.
 expect_stronger() {
   total=0
-  for seed in 1 2 3; do
+  for seed in $(seq "${LEAVES:-3}"); do
     as_red=$(lead $seed "$1" "$2")
     as_black=$(lead $seed "$2" "$1")
     total=$((total + as_red - as_black))
