@@ -53,19 +53,22 @@ These hold for every leaf and every move, in the calls that return.
   meanwhile changes that, and she comes back to the farthest free square of the stem.
 - Until the game is over, a move is allowed exactly when it's a rest, or a walk and a bite that keep
   to the rules above. A refused move changes nothing. No ant stands on thin air or on another ant.
-- The game is over exactly when 30 rounds have been played or the stem is bare, so none has more
-  than 60 moves. Until then there's always a move to make.
+- A game starts in round 1, with every ant on the stem. It's over exactly when 30 rounds have been
+  played or the stem is bare, so none has more than 60 moves. Until then there's always a move.
 - The move that the computer plays is always allowed, and never drops one of its own ants.
 - A typed line changes the game only if it's read as a move that's allowed, and then plays that
-  move. `try` and `hint` play nothing.
-- Growing a leaf and working out what a move does always finish, and never panic. Answering a line
-  and playing the computer's turn never loop forever.
+  move. `try` and `hint` play nothing, no line changes a level, and only `quit` quits.
+- You never move for Black. Unless you're watching, the computer takes Red's turn only while both
+  your ants are away.
+- Growing a leaf, answering a line and playing the computer's turn never loop forever.
+- The program never panics. That leaves out running out of memory, or of stack in the computer's
+  search, which is four turns deep at most.
 
 ### Where the proofs stop
-- They take as given which squares are the stem, and which ants are on which team. They say nothing
-  of how thick a grown leaf's edges are.
-- They begin once a line has been read as a command, and end before anything is put into words or
-  drawn. The loop in `main`, which asks for each turn, is outside them too.
+- They take as given which squares are the stem, which ants are on which team, and that an edge is
+  cut when it has no bites left. They say nothing of how thick a grown leaf's edges are.
+- Apart from ruling out panics, they begin once a line has been read as a command, and end before
+  anything is put into words or drawn. They don't say that `main` goes on asking until the game ends.
 - A computer that always rested would satisfy them.
 
 ## What's only tested
@@ -74,11 +77,10 @@ These hold for every leaf and every move, in the calls that return.
   really comes back. The closing map, the parade, the steals, `try` and color are compared with
   random games too. The other messages have examples.
 - Who gets the other odd cells, for every set of riders, every biter and every size up to 17.
-- That the computer considers every move and takes steals, that each level beats the one below it on
-  a few leaves, that each side plays at its chosen level, and that a hint is the hard level's move.
+- That the computer considers every move and takes steals, that each side plays at its chosen level,
+  and that a hint is the hard level's move. In random games, it counts on just the walks that the
+  rules allow, and the normal level doesn't wait while it sees progress to make.
+- That each level takes more cells than the one below it, on three leaves, and in slow/levels.sh on
+  forty.
 - The shape and veins of a grown leaf, that a seed repeats its game, reading commands and options,
   and naming the winner.
-
-## What's checked as it runs
-Arithmetic and indexes in the computer's search, in reading commands and in the drawing aren't all
-proved safe. A slip there would stop the program with a panic.
