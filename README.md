@@ -68,7 +68,8 @@ These hold for every leaf and every move, in the calls that return.
 - They take as given which squares are the stem, which ants are on which team, and that an edge is
   cut when it has no bites left. They say nothing of how thick a grown leaf's edges are.
 - Apart from ruling out panics, they begin once a line has been read as a command, and end before
-  anything is put into words or drawn. They don't say that `main` goes on asking until the game ends.
+  anything is put into words or drawn. They don't say that `main` goes on asking until the game
+  ends.
 - A computer that always rested would satisfy them.
 
 ## What's only tested
