@@ -1,15 +1,9 @@
 # Notes
 
 ## Open questions about the spec
-- **Who gets a piece that rivals ride together?** The spec gives a piece to "the ant standing on
-  it", but also speaks of "its riders". Here all riders lift together, and share it evenly.
-- **Is a dropped ant out for good?** The spec doesn't say. Here she climbs back after a long wait,
-  so that one slip doesn't decide the game.
-- **May a side pass?** Here it may. So the computer always has a harmless move, and never drops its
-  own ant at all.
-- **May the computer sit out a standoff?** Here it waits if no move looks better than staying put,
-  as when its ant holds a doorway, and that can last many turns. A limit on waiting would keep the
-  game moving, but would make it give up good positions.
+- **What if something else changes the kept file during a game?** Here the file is known by its
+  name, so an edit made meanwhile is overwritten, and of two games resumed from one file, the last
+  to write wins. The alternative is to stop keeping it, and say that it couldn't be saved.
 
 ## Rules that must always hold
 1. Every cell is attached, carried home or dropped, and is never counted twice.
@@ -20,8 +14,18 @@
 5. No ant stands on thin air or on another ant, and a move that's refused costs nothing.
 6. The same seed and the same moves give the same game, and every game ends.
 7. The drawn leaf shows the game's own cells, edges and ants whenever the player is asked to move.
+8. A game that's resumed, replayed or taken back is exactly the game that its remaining moves give:
+   the same leaf, ants, waits, scores, steals and parade. The computer answers the same move in the
+   same way.
+9. No record can bring about a position that the rules don't allow.
+10. Saving never harms another file, and never leaves a record half written, even if the write fails
+    or the program is killed.
 
 ## Other rules
+- Rivals who ride one piece lift it together, and share it evenly.
+- A dropped ant climbs back.
+- A side may pass. So the computer always has a harmless move, and never drops its own ant at all.
+- The computer may sit out a standoff, for as long as no move looks better than staying put.
 - When a shared piece doesn't divide evenly, the odd cells go to its riders in this order: the
   biter, her teammate, and then her rivals, with Pip before Quill and Yara before Zed. But two odd
   cells among four riders go one to each team.
@@ -38,3 +42,13 @@
 - A hint is the hard level's move, whatever level the computer plays at.
 - `quit` or the end of the input shows the parade so far, names no winner, and exits with 0.
 - Color is used only on a terminal, and not if `NO_COLOR` is set.
+- A record's heading may have extra spaces and a byte-order mark, but its capitals have to match. If
+  it stops short, the bad line is the one after the file's last.
+- Another name for the kept file, such as `./monday.sail` or a link, counts as that file, for `save`
+  and for `--save` beside `--resume`.
+- A kept file that's already up to date isn't written. One that was edited by hand is respelled when
+  it's resumed, and one that has gone missing is made again.
+- A kept file that can't be written is still kept. It's tried, and reported, before each prompt and
+  before the closing.
+- A watched game has no prompts, so it's saved only at its start and its end.
+- `--help` shows the help, even beside `--replay`.
