@@ -4,7 +4,7 @@ import ./ants { Ant }
 import ./game { Action, Game, Move, Refusal }
 import ./grid { Side, Square, name_of, square_named }
 
-pub type Command = play(Order) | preview(Order) | hint | look | help | quit
+pub type Command = play(Order) | preview(Order) | undo | hint | look | help | quit
 
 // A move as it's typed. With no square, the ant stays where she is.
 pub type Order = rest | send(ant: Ant, to: Square?, bite: Side?)
@@ -21,6 +21,7 @@ pub fn parse(line: Str) -> Command {
   words = unicode.words(lowered)
   match words {
     ["look"] => :look
+    ["undo"] => :undo
     ["hint"] => :hint
     ["help"] | ["?"] => :help
     ["quit"] => :quit

@@ -14,6 +14,7 @@ test "the square or the side may be left out" {
 test parse {
   ""         => :look
   "look"     => :look
+  " Undo"    => :undo
   "hint"     => :hint
   "?"        => :help
   "QUIT"     => :quit

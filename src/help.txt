@@ -15,6 +15,7 @@ and they miss 6 turns climbing back. With nobody on it, it just drops.
   q left        Quill bites where she stands (up, down, left or right)
   rest          let the turn pass
   try p f3 up   see what a move would do, without making it
+  undo          take back your last move, and every turn since
   hint          ask for a good move
   look          show the leaf again
   quit          leave the game

@@ -1,5 +1,6 @@
 // These tests run the real main on a simulated machine.
-import server/scenarios { becomes_true, run_command, start_command }
+import server/scenarios { CommandResult, becomes_true, run_command, start_command }
+import ./helpers
 
 fn with_game(scene: fn()) { scenarios.run(main, autostart: false, scene) }
 
@@ -83,5 +84,66 @@ test "only a terminal that wants color gets it" with scenarios {
     expect run_command("", input: "quit\n", has_terminal: true).stdout.contains("\x1b[")
     expect not run_command("NO_COLOR=1", input: "quit\n", has_terminal: true).stdout
       .contains("\x1b")
+  })
+}
+
+const prompt = "Your move, such as `p f3 up`, or `hint` or `help`:"
+
+// An easy game after moves such as "pip e3 up, rest", to compare with what main shows.
+fn after(seed: Int, moves: Str) -> Session {
+  var sitting = Session(seed, :easy)
+  for text in moves.split(',') {
+    if not text.is_blank() { _ = sitting.play(helpers.move(text)) }
+  }
+
+  sitting
+}
+
+fn greeting(seed: Int) -> Text {
+  """
+    Cut Your Own Sail: leaf {seed}, against the easy computer.
+    You are Red, (P) and (Q). Stand on a piece of up to 4 cells, and cut it free.
+    """
+}
+
+fn board(sitting: Session) -> Text { sitting.board().join("\n") }
+fn closing(sitting: Session) -> Text { sitting.closing().join("\n") }
+
+// A run that prints just these lines, and succeeds.
+fn printing(lines: Str) -> CommandResult { CommandResult { exit_code: 0, stdout: "{lines}\n" } }
+
+const first_round = "pip e3 up, yara c2 down"
+
+test "undo ignores lines that played nothing, and the computer answers the same again"
+    with scenarios {
+  with_game(() => {
+    input = "undo\np e3 u\np l1\ntry rest\nundo\nundo\np e3 up\nquit\n"
+    expected = """
+      {greeting(1)}
+      {board(after(1, ""))}
+      {prompt}
+      There's nothing to take back.
+      {prompt}
+      Pip walks to e3 and cuts e3-e2.
+      Yara walks to c2 and cuts c2-c3.
+      {board(after(1, first_round))}
+      {prompt}
+      There's no leaf there to stand on.
+      {prompt}
+      If you do that:
+        Red rests.
+      {prompt}
+      You take back `p e3 up`.
+      {board(after(1, ""))}
+      {prompt}
+      There's nothing to take back.
+      {prompt}
+      Pip walks to e3 and cuts e3-e2.
+      Yara walks to c2 and cuts c2-c3.
+      {board(after(1, first_round))}
+      {prompt}
+      {closing(after(1, first_round))}
+      """
+    expect run_command("--seed 1 --level easy", input: input) == printing(expected)
   })
 }

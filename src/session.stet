@@ -10,8 +10,17 @@ import ./story { Story }
 
 const help: Str = embed "help.txt"
 
+// A turn of either side that has been played, and how things stood before it.
+data PastTurn { before: Story, move: Move }
+
 // With a stand-in, the computer plays Red too, at that level.
-pub type Session { story: Story, level: Level, stand_in: Level? = none, has_quit: Bool = false }
+pub type Session {
+  story: Story,
+  past: List<PastTurn> = [],
+  level: Level,
+  stand_in: Level? = none,
+  has_quit: Bool = false,
+}
 
 pub fn Session.new(seed: Int, level: Level, stand_in: Level? = none) -> Session {
   claim result.story.game.turn == 0 and not result.has_quit
@@ -21,12 +30,20 @@ pub fn Session.new(seed: Int, level: Level, stand_in: Level? = none) -> Session 
 
 pub fn Session.is_over(self) -> Bool { @has_quit or @story.game.is_over() }
 
+pub fn Session.awaits_player(self) -> Bool { @stand_in is none and is_red_to_move(@story.game) }
+
 // Red's turn passes by itself while both its ants are away.
-pub fn Session.awaits_player(self) -> Bool {
-  @stand_in is none and @story.game.mover() == :red and @story.game.has_ant_on_leaf(:red)
-}
+fn is_red_to_move(game: Game) -> Bool { game.mover() == :red and game.has_ant_on_leaf(:red) }
 
 pub fn Session.board(self) -> List<Text> { [""] + picture.draw(@story.game) }
+
+// Plays a move for whichever side has the turn, and remembers it.
+pub fn Session.play(edit self, move: Move) -> List<Text> {
+  turn = PastTurn { before: @story, move }
+  lines = @story.play(move)
+  @past.push(turn)
+  lines
+}
 
 // Plays a turn that isn't the player's.
 pub fn Session.play_computer(edit self) -> List<Text> {
@@ -38,7 +55,7 @@ pub fn Session.play_computer(edit self) -> List<Text> {
     or every ant in [Ant.pip, :quill] { @story.game.place(ant) is not :on(_) }
   claim terminates
   claim never panics except ["deep recursion"]
-  claim identical(self, Session { ..old self, story: @story })
+  claim identical(self, Session { ..old self, story: @story, past: @past })
   claim @story.game.turn == old @story.game.turn + 1
 
   // The move that's really played drops none of the mover's ants.
@@ -51,7 +68,7 @@ pub fn Session.play_computer(edit self) -> List<Text> {
   before = @story.game
   level = if before.mover() == :red and @stand_in is some(red_level) { red_level } else { @level }
   move = computer.choose(before, level)
-  var lines = @story.play(move) catch _ { panic("the computer's move is allowed") }
+  var lines = @play(move) catch _ { panic("the computer's move is allowed") }
 
   // Someone who's only watching sees the leaf each time that it shrinks.
   has_shrunk = @story.game.attached_count() < before.attached_count()
@@ -74,7 +91,7 @@ pub fn Session.answer(edit self, line: Str) -> List<Text> {
       and order.move(old @story.game) returns move
       and (old @story.game).after(move) returns next {
     @story.game == next
-  } else {
+  } else if not (command.parse(line) returns :undo) {
     identical(@story, old @story)
   }
 
@@ -88,8 +105,9 @@ pub fn Session.answer(edit self, line: Str) -> List<Text> {
 
 fn Session.obey(edit self, wish: command.Command) -> List<Text> {
   match wish {
-    :play(order) => @story.play(order.move(@story.game))
+    :play(order) => @play(order.move(@story.game))
     :preview(order) => ["If you do that:"] + @preview(order.move(@story.game))
+    :undo => @undo()
     :hint => {
       move = computer.choose(@story.game, :hard)
       ["You could play `{command.spell(move)}`:"] + @preview(move)
@@ -101,6 +119,15 @@ fn Session.obey(edit self, wish: command.Command) -> List<Text> {
       []
     }
   }
+}
+
+fn Session.undo(edit self) -> List<Text> {
+  at = @past.find_last_where(turn => is_red_to_move(turn.before.game))
+    else return ["There's nothing to take back."]
+  undone = @past[at]
+  @story = undone.before
+  @past.truncate(at)
+  ["You take back `{command.spell(undone.move)}`."] + @board()
 }
 
 fn Session.preview(self, move: Move) -> List<Text> {

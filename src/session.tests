@@ -106,6 +106,30 @@ test "the player isn't asked while both ants are away" {
   expect sitting.play_computer() == []
 }
 
+test "undo takes back a rest, and then there's nothing left to take back" {
+  var sitting = Session(1, :easy)
+  opening = sitting.board()
+  _ = sitting.answer("rest") + sitting.play_computer()
+  expect sitting.answer("undo") == ["You take back `rest`."] + opening
+  expect sitting.answer("undo") == ["There's nothing to take back."]
+  expect sitting == Session(1, :easy)
+}
+
+test "undo goes back through just the turns at which the player was asked" (seed: u32) {
+  var rng = random.new(seed), sitting = sitting_at(Game(random_leaf(seed, true)))
+  var asked = List<(Session, Move)>()
+  while not sitting.is_over() {
+    chosen = random_move(sitting.story.game, edit rng)
+    if sitting.awaits_player() { asked.push((sitting, chosen)) }
+    _ = sitting.play(chosen)
+  }
+
+  while asked.pop() is some((earlier, chosen)) {
+    expect sitting.answer("undo") == ["You take back `{command.spell(chosen)}`."] + earlier.board()
+    expect sitting == earlier
+  }
+}
+
 test "the verdict names the team that carried more" {
   dusk = ", rest".repeat(2 * rounds - 4)
   expect verdict(played(four_cells, "pip d2, rest, pip c1 right, rest{dusk}"))
