@@ -30,6 +30,14 @@ pub fn parse(line: Str) -> Command {
   }
 }
 
+// Returns the name in a `save` line, which is empty if it was left out. Saving is no Command, since
+// it needs files, and a session has none.
+pub fn name_to_save(line: Str) -> Str? {
+  word = try unicode.words(line).first()
+  if word.lower_ascii() != "save" { return none }
+  unicode.trim(unicode.trim(line).trim_prefix(word))
+}
+
 fn parse_order(words: [Str]) -> Order {
   if words == ["rest"] { return :rest }
   first = words.first() else fail Mistake.unknown

@@ -22,6 +22,16 @@ test parse {
   "try rest" => :preview(:rest)
 }
 
+test name_to_save {
+  "save a.sail"              => "a.sail"
+  " SAVE\t My  Game.sail \r" => "My  Game.sail"
+  "save\u{a0}save"           => "save"
+  "save "                    => ""
+  "saves a"                  => none
+  "try save a"               => none
+  ""                         => none
+}
+
 test "anything else is a mistake" {
   expect parse(each("f3 up", "try", "rest now", "é", "pi f3")) fails :unknown
   expect parse("q") fails :no_order

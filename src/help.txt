@@ -18,4 +18,5 @@ and they miss 6 turns climbing back. With nobody on it, it just drops.
   undo          take back your last move, and every turn since
   hint          ask for a good move
   look          show the leaf again
+  save FILE     write the game to a new file, and keep that up to date
   quit          leave the game

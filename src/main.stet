@@ -1,7 +1,10 @@
 import cli
 import io
+import system
 import terminal
+import ./command
 import ./computer { Level }
+import ./keeper { File, Keeper }
 import ./paint
 import ./session { Session }
 
@@ -24,19 +27,36 @@ fn print_lines(lines: [Text]) {
   }
 }
 
-fn play(edit sitting: Session) {
+// Carries out a `save` line, and returns its answer. The player may name any file.
+fn save(edit saves: Keeper, name: Str, sitting: Session) -> Text {
+  if name.is_empty() { return "Say where, as in `save monday.sail`." }
+  saves.save(File { name, path: system.any_path(name) }, sitting) catch e { return e.message() }
+  "Saved to {name}."
+}
+
+fn keep_up(saves: Keeper, sitting: Session) {
+  saves.update(sitting) catch e { Console.print(e.message()) }
+}
+
+fn play(edit sitting: Session, edit saves: Keeper) {
   var input = io.stdin()
   print_lines(sitting.board())
   while not sitting.is_over() {
     if sitting.awaits_player() {
+      keep_up(saves, sitting)
       Console.print("Your move, such as `p f3 up`, or `hint` or `help`:")
-      line = input.read_line() else break
-      print_lines(sitting.answer(line.utf8_lossy()))
+      line = input.read_line()?.utf8_lossy() else break
+      if command.name_to_save(line) is some(name) {
+        Console.print(save(edit saves, name, sitting))
+      } else {
+        print_lines(sitting.answer(line))
+      }
     } else {
       print_lines(sitting.play_computer())
     }
   }
 
+  keep_up(saves, sitting)
   print_lines(sitting.closing())
 }
 
@@ -50,7 +70,7 @@ fn main() -> u8 {
     Console.print("You are Red, (P) and (Q). Stand on a piece of up to 4 cells, and cut it free.")
   }
 
-  var sitting = Session(seed, options.level, options.watch)
-  play(edit sitting) catch e { return io.report(1, "sail: {e}") }
+  var sitting = Session(seed, options.level, options.watch), saves = Keeper()
+  play(edit sitting, edit saves) catch e { return io.report(1, "sail: {e}") }
   0
 }

@@ -1,5 +1,8 @@
 // These tests run the real main on a simulated machine.
-import server/scenarios { CommandResult, becomes_true, run_command, start_command }
+import server/scenarios {
+  CommandResult, HostProcess, becomes_true, check_concurrent, main_host, read_file, run_command,
+  start_command, write_file,
+}
 import ./helpers
 
 fn with_game(scene: fn()) { scenarios.run(main, autostart: false, scene) }
@@ -145,5 +148,94 @@ test "undo ignores lines that played nothing, and the computer answers the same 
       {closing(after(1, first_round))}
       """
     expect run_command("--seed 1 --level easy", input: input) == printing(expected)
+  })
+}
+
+const easy_heading = "Cut Your Own Sail\nleaf 1\nlevel easy\n"
+const one_round = "{easy_heading}p e3 up\ny c2 down\n"
+const two_rounds = "{one_round}p e3 right\nz b3 up\n"
+const second_round = "{first_round}, pip e3 right, zed b3 up"
+
+// Types a line, and returns all that's printed before the next prompt.
+fn reply(process: HostProcess, line: Str) -> Text {
+  expect becomes_true(1s, () => process.stdout().ends_with("{prompt}\n"))
+  seen = process.stdout().size
+  process.type_text("{line}\n")
+  expect becomes_true(1s, () => process.stdout()[seen..].ends_with("{prompt}\n"))
+  process.stdout()[seen..].trim_suffix("\n{prompt}\n")
+}
+
+test "a saved game is kept up to date, whatever other saves fail" with scenarios {
+  with_game(() => {
+    write_file("list.txt", "eggs\n")
+    input = "p e3 up\nsave\nsave list.txt\nsave My Game.sail\nsave nowhere/a.sail\np right\n"
+    expected = """
+      {greeting(1)}
+      {board(after(1, ""))}
+      {prompt}
+      Pip walks to e3 and cuts e3-e2.
+      Yara walks to c2 and cuts c2-c3.
+      {board(after(1, first_round))}
+      {prompt}
+      Say where, as in `save monday.sail`.
+      {prompt}
+      list.txt is already there. Choose another name.
+      {prompt}
+      Saved to My Game.sail.
+      {prompt}
+      Couldn't save to nowhere/a.sail.
+      {prompt}
+      Pip, at e3, cuts e3-f3.
+      Zed walks to b3 and cuts b3-b2.
+      {board(after(1, second_round))}
+      {prompt}
+      {closing(after(1, second_round))}
+      """
+    expect run_command("--seed 1 --level easy", input: input) == printing(expected)
+    expect read_file("My Game.sail") == two_rounds and read_file("list.txt") == "eggs\n"
+  })
+}
+
+test "only the latest name is kept, and it's up to date at each prompt" with scenarios {
+  with_game(() => {
+    process = start_command("--seed 1 --level easy")
+    for name in ["a", "a", "./a", "b"] {
+      expect reply(process, "save {name}") == "Saved to {name}."
+    }
+
+    _ = reply(process, "p e3 up")
+    expect reply(process, "save a") == "a is already there. Choose another name."
+    expect read_file("a") == easy_heading and read_file("b") == one_round
+    _ = reply(process, "undo")
+    expect read_file("b") == easy_heading
+
+    main_host().edit_disk(disk => { _ = disk.files.swap_remove("b") })
+    _ = reply(process, "look")
+    expect read_file("b") == easy_heading
+    process.signal(:kill)
+  })
+}
+
+test "a full disk is reported and leaves the old record, which later catches up" with scenarios {
+  with_game(() => {
+    process = start_command("--seed 1 --level easy")
+    _ = reply(process, "save a")
+    main_host().edit_disk(disk => { disk.free_bytes = 0 })
+    expect reply(process, "save b") == "Couldn't save to b."
+    expect reply(process, "p e3 up")
+      .ends_with("{board(after(1, first_round))}\nCouldn't save to a.")
+    expect reply(process, "save b") == "Couldn't save to b.\nCouldn't save to a."
+    expect read_file("a") == easy_heading and read_file("b") is none
+
+    main_host().edit_disk(disk => { disk.free_bytes = 1_000_000 })
+    expect reply(process, "look") == board(after(1, first_round))
+    expect read_file("a") == one_round
+    process.signal(:kill)
+  })
+}
+
+test "of two games that save to one new name at once, only one gets it" with scenarios {
+  with_game(() => {
+    check_concurrent("--seed 1", "--seed 2", first_input: "save a\n", second_input: "save a\n")
   })
 }

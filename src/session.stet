@@ -15,9 +15,10 @@ data PastTurn { before: Story, move: Move }
 
 // With a stand-in, the computer plays Red too, at that level.
 pub type Session {
+  pub readonly seed: Int,
   story: Story,
   past: List<PastTurn> = [],
-  level: Level,
+  pub readonly level: Level,
   stand_in: Level? = none,
   has_quit: Bool = false,
 }
@@ -25,8 +26,11 @@ pub type Session {
 pub fn Session.new(seed: Int, level: Level, stand_in: Level? = none) -> Session {
   claim result.story.game.turn == 0 and not result.has_quit
 
-  Session { story: Story(Game(growth.grow(seed))), level, stand_in }
+  Session { seed, story: Story(Game(growth.grow(seed))), level, stand_in }
 }
+
+// Each turn of both sides so far, apart from those that were taken back.
+pub fn Session.moves(self) -> List<Move> { @past.map(turn => turn.move) }
 
 pub fn Session.is_over(self) -> Bool { @has_quit or @story.game.is_over() }
 

@@ -3,7 +3,7 @@ import ./ants
 import ./game { rounds, strength, turns_to_carry_home, turns_to_climb_back }
 import ./helpers { four_cells, played, random_leaf, random_move }
 
-fn sitting_at(game: Game) -> Session { Session { story: Story(game), level: :easy } }
+fn sitting_at(game: Game) -> Session { Session { seed: 0, story: Story(game), level: :easy } }
 
 test "only a move that's allowed changes the game" {
   var sitting = Session(1, :easy)

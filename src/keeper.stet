@@ -1,0 +1,52 @@
+// Saves a game's record, and then keeps that file up to date.
+import file_changes
+import io
+import ./record
+import ./session { Session }
+
+// A file, and its name as the player gave it.
+pub data File { name: Text, path: Path }
+
+pub type Trouble = taken(name: Text) | unsaved(name: Text)
+
+pub fn Trouble.message(self) -> Text {
+  match self {
+    :taken(name) => "{name} is already there. Choose another name."
+    :unsaved(name) => "Couldn't save to {name}."
+  }
+}
+
+pub type Keeper { kept: File? }
+
+pub fn Keeper.new() -> Keeper { Keeper { kept: none } }
+
+// Saves to a free name or to the kept file. If that succeeds, it's the kept file from now on.
+pub fn Keeper.save(edit self, file: File, sitting: Session) {
+  text = record.write(sitting)
+  {
+    if not io.exists(file.path) {
+      io.save_new(file.path, text)  // This fails if someone takes the name meanwhile.
+    } else if @kept is some(kept) and io.is_same_file(kept.path, file.path) {
+      overwrite(file.path, text)
+    } else {
+      fail io.error(file.path, :exists)
+    }
+  } catch e {
+    fail if e.reason is :exists { Trouble.taken(file.name) } else { Trouble.unsaved(file.name) }
+  }
+
+  @kept = file
+}
+
+pub fn Keeper.update(self, sitting: Session) {
+  kept = @kept else return
+  overwrite(kept.path, record.write(sitting)) catch _ { fail Trouble.unsaved(kept.name) }
+}
+
+// Replaces the file in one step. One that has the text already is left alone, so it's no trouble to
+// look at a game on a disk that can't be written.
+fn overwrite(path: Path, text: Str) {
+  seen = file_changes.snapshot(path)
+  if seen.bytes is some(saved) and saved == text.bytes { return }
+  seen.replace_if_unchanged(path, text)
+}
