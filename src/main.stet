@@ -13,9 +13,12 @@ data Options {
   seed: Int?,              // grow this leaf, and not a random one
   level: Level = :normal,  // how well the computer plays
   watch: Level?,           // let the computer play Red too, at this level
+  save: cli.File?,         // keep the game's record in this new file
 }
 
-Options is cli.Cli { seed as "--seed N", level as "--level", watch as "--watch" }
+Options is cli.Cli {
+  seed as "--seed N", level as "--level", watch as "--watch", save as "--save FILE"
+}
 
 // A seed that the program picks is short enough to type again.
 const random_seeds = 100_000
@@ -60,17 +63,25 @@ fn play(edit sitting: Session, edit saves: Keeper) {
   print_lines(sitting.closing())
 }
 
+fn named(file: cli.File) -> File { File { name: file.text(), path: file.path() } }
+
+fn refuse(reason: Str) -> u8 { io.report(1, "sail: {system.unquoted_line(reason)}") }
+
 fn main() -> u8 {
   claim never panics except ["deep recursion"]  // Only the computer's search recurses.
 
   options = cli.read<Options>("sail") catch e { return cli.report(e) }
   seed = options.seed else Random.below(random_seeds)
+  var sitting = Session(seed, options.level, options.watch), saves = Keeper()
+  if options.save is some(file) {
+    saves.save(named(file), sitting) catch e { return refuse(e.message()) }
+  }
+
   Console.print("Cut Your Own Sail: leaf {seed}, against the {options.level.name} computer.")
   if options.watch is none {
     Console.print("You are Red, (P) and (Q). Stand on a piece of up to 4 cells, and cut it free.")
   }
 
-  var sitting = Session(seed, options.level, options.watch), saves = Keeper()
   play(edit sitting, edit saves) catch e { return io.report(1, "sail: {e}") }
   0
 }

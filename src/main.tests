@@ -1,7 +1,7 @@
 // These tests run the real main on a simulated machine.
 import server/scenarios {
-  CommandResult, HostProcess, becomes_true, check_concurrent, main_host, read_file, run_command,
-  start_command, write_file,
+  CommandResult, HostProcess, becomes_true, check_all_or_nothing, check_concurrent, main_host,
+  read_file, run_command, start_command, write_file,
 }
 import ./helpers
 
@@ -238,4 +238,33 @@ test "of two games that save to one new name at once, only one gets it" with sce
   with_game(() => {
     check_concurrent("--seed 1", "--seed 2", first_input: "save a\n", second_input: "save a\n")
   })
+}
+
+test "--save is silent, and keeps the game to its last turn, played or watched" with scenarios {
+  with_game(() => {
+    options = "--seed 3 --level easy {each("", "--watch easy")}"
+    input = "rest\n".repeat(30)
+    expect run_command("{options} --save a", input: input) == run_command(options, input: input)
+    expect read_file("a")?.lines().size == 3 + 60
+  })
+}
+
+test "there's no game if --save can't begin" with scenarios {
+  with_game(() => {
+    write_file("list.txt", "eggs\n")
+    (name, reason) = each(
+      ("list.txt", "list.txt is already there. Choose another name."),
+      (".", ". is already there. Choose another name."),
+      ("nowhere/a", "Couldn't save to nowhere/a."),
+      ("list.txt/a", "Couldn't save to list.txt/a."),
+    )
+    expect run_command("--save {name}")
+      == CommandResult { exit_code: 1, stderr: "sail: {reason}\n" }
+    expect read_file("list.txt") == "eggs\n"
+  })
+}
+
+test "a new record is whole or missing, whenever the disk fails or the game is killed"
+    with scenarios {
+  with_game(() => check_all_or_nothing("--seed 1 --save a"))
 }
