@@ -16,7 +16,7 @@ data PastTurn { before: Story, move: Move }
 // With a stand-in, the computer plays Red too, at that level.
 pub type Session {
   pub readonly seed: Int,
-  story: Story,
+  pub readonly story: Story,
   past: List<PastTurn> = [],
   pub readonly level: Level,
   stand_in: Level? = none,
