@@ -1,24 +1,39 @@
-// Saves a game's record, and then keeps that file up to date.
+// Loads and saves a game's record, and keeps one file up to date with it.
 import file_changes
 import io
+import ./computer { Level }
 import ./record
 import ./session { Session }
 
 // A file, and its name as the player gave it.
 pub data File { name: Text, path: Path }
 
-pub type Trouble = taken(name: Text) | unsaved(name: Text)
+pub type Trouble = taken(name: Text) | unsaved(name: Text) | unreadable(reason: Text)
 
 pub fn Trouble.message(self) -> Text {
   match self {
     :taken(name) => "{name} is already there. Choose another name."
     :unsaved(name) => "Couldn't save to {name}."
+    :unreadable(reason) => reason
+  }
+}
+
+pub fn load(file: File, stand_in: Level? = none) -> Session {
+  contents = io.read(file.path) catch e { fail Trouble.unreadable(e.unquoted()) }
+  record.read(contents.utf8_lossy(), stand_in) catch bad {
+    fail Trouble.unreadable("{file.name}: {bad.message()}")
   }
 }
 
 pub type Keeper { kept: File? }
 
 pub fn Keeper.new() -> Keeper { Keeper { kept: none } }
+
+pub fn Keeper.resume(edit self, file: File, stand_in: Level?) -> Session {
+  sitting = load(file, stand_in)
+  @kept = file
+  sitting
+}
 
 // Saves to a free name or to the kept file. If that succeeds, it's the kept file from now on.
 pub fn Keeper.save(edit self, file: File, sitting: Session) {

@@ -9,15 +9,23 @@ import ./paint
 import ./session { Session }
 
 // Cut Your Own Sail: a cutting game for leafcutter ants. Type `help` in the game for its rules.
+// There, `undo` takes back a move, and `save FILE` keeps the game.
 data Options {
-  seed: Int?,              // grow this leaf, and not a random one
-  level: Level = :normal,  // how well the computer plays
-  watch: Level?,           // let the computer play Red too, at this level
-  save: cli.File?,         // keep the game's record in this new file
+  seed: Int?,         // grow this leaf, and not a random one
+  level: Level?,      // how well the computer plays, normal by default
+  watch: Level?,      // let the computer play Red too, at this level
+  save: cli.File?,    // keep the game's record in this new file
+  resume: cli.File?,  // go on with the game in this record, and keep it up to date
 }
+  where resume is none or seed is none, "--seed can't be used with --resume",
+    resume is none or level is none, "--level can't be used with --resume"
 
 Options is cli.Cli {
-  seed as "--seed N", level as "--level", watch as "--watch", save as "--save FILE"
+  seed as "--seed N",
+  level as "--level",
+  watch as "--watch",
+  save as "--save FILE",
+  resume as "--resume FILE"
 }
 
 // A seed that the program picks is short enough to type again.
@@ -43,7 +51,7 @@ fn keep_up(saves: Keeper, sitting: Session) {
 
 fn play(edit sitting: Session, edit saves: Keeper) {
   var input = io.stdin()
-  print_lines(sitting.board())
+  if not sitting.is_over() { print_lines(sitting.board()) }
   while not sitting.is_over() {
     if sitting.awaits_player() {
       keep_up(saves, sitting)
@@ -65,19 +73,27 @@ fn play(edit sitting: Session, edit saves: Keeper) {
 
 fn named(file: cli.File) -> File { File { name: file.text(), path: file.path() } }
 
+// Starts or resumes a game. It prints nothing, so that trouble here leaves standard output empty.
+fn sit_down(options: Options, edit saves: Keeper) -> Session {
+  sitting = if options.resume is some(file) {
+    saves.resume(named(file), options.watch)
+  } else {
+    Session(options.seed else Random.below(random_seeds), options.level else :normal, options.watch)
+  }
+
+  if options.save is some(file) { saves.save(named(file), sitting) }
+  sitting
+}
+
 fn refuse(reason: Str) -> u8 { io.report(1, "sail: {system.unquoted_line(reason)}") }
 
 fn main() -> u8 {
   claim never panics except ["deep recursion"]  // Only the computer's search recurses.
 
   options = cli.read<Options>("sail") catch e { return cli.report(e) }
-  seed = options.seed else Random.below(random_seeds)
-  var sitting = Session(seed, options.level, options.watch), saves = Keeper()
-  if options.save is some(file) {
-    saves.save(named(file), sitting) catch e { return refuse(e.message()) }
-  }
-
-  Console.print("Cut Your Own Sail: leaf {seed}, against the {options.level.name} computer.")
+  var saves = Keeper()
+  var sitting = sit_down(options, edit saves) catch e { return refuse(e.message()) }
+  Console.print(sitting.title())
   if options.watch is none {
     Console.print("You are Red, (P) and (Q). Stand on a piece of up to 4 cells, and cut it free.")
   }

@@ -268,3 +268,141 @@ test "a new record is whole or missing, whenever the disk fails or the game is k
     with scenarios {
   with_game(() => check_all_or_nothing("--seed 1 --save a"))
 }
+
+test "undo reaches back into a resumed record, which is kept up to date" with scenarios {
+  with_game(() => {
+    by_hand = "Cut Your Own Sail\r\nleaf 1\r\nlevel easy\r\n\r\nPip e3 u\r\nrest\r\n"
+    (saved, moves, undone, moves_left, saved_after): (Str, Str, Str, Str, Str) = each(
+      (two_rounds, second_round, "p e3 right", first_round, one_round),
+      (by_hand, "pip e3 up, rest", "p e3 up", "", easy_heading),
+    )
+    write_file("My Game.sail", saved)
+    expected = """
+      {greeting(1)}
+      {board(after(1, moves))}
+      {prompt}
+      You take back `{undone}`.
+      {board(after(1, moves_left))}
+      {prompt}
+      {closing(after(1, moves_left))}
+      """
+    expect run_command("--resume 'My Game.sail'", input: "undo\nquit\n") == printing(expected)
+    expect read_file("My Game.sail") == saved_after
+  })
+}
+
+test "undo skips a turn that passed by itself, and forgets a steal" with scenarios {
+  with_game(() => {
+    left = "pip d2 right, yara e6 up, quill c3 up, yara e6 right, pip d2 down, yara c6 up, "
+      + "pip c2 down, yara d6 up"
+    moves = "{left}, quill c6 up, zed d3 down, rest, zed g3 right"
+    write_file("steal.sail", "Cut Your Own Sail\nleaf 122\nlevel easy\n" + moves.replace(",", "\n"))
+    expected = """
+      {greeting(122)}
+      {board(after(122, moves))}
+      {prompt}
+      You take back `q c6 up`.
+      {board(after(122, left))}
+      {prompt}
+      {closing(after(122, left))}
+      """
+    expect run_command("--resume steal.sail", input: "undo\n") == printing(expected)
+    expect expected.contains("Round 7 of 30.  Red 7, Black 2.  0 dropped, 44 still attached.")
+    expect expected.contains("Round 5 of 30.  Red 4, Black 0.  0 dropped, 49 still attached.")
+  })
+}
+
+test "a record that stops on Black's turn goes on with Black's move" with scenarios {
+  with_game(() => {
+    write_file("a", "{easy_heading}p e3 up\n")
+    expected = """
+      {greeting(1)}
+      {board(after(1, "pip e3 up"))}
+      Yara walks to c2 and cuts c2-c3.
+      {board(after(1, first_round))}
+      {prompt}
+      {closing(after(1, first_round))}
+      """
+    expect run_command("--resume a") == printing(expected)
+    expect read_file("a") == one_round
+  })
+}
+
+test "a finished game shows just its opening lines and closing, even on a full disk"
+    with scenarios {
+  with_game(() => {
+    write_file("a", easy_heading + "rest\n".repeat(60))
+    main_host().edit_disk(disk => { disk.free_bytes = 0 })
+    expect run_command("--resume a", input: "undo\n")
+      == printing("{greeting(1)}\n{closing(after(1, "rest,".repeat(60)))}")
+  })
+}
+
+test "--save beside --resume keeps the file that it names, and no other" with scenarios {
+  with_game(() => {
+    write_file("a", one_round)
+    expect run_command("--resume a --save b", input: "p right\n").exit_code == 0
+    expect run_command("--resume a --save b", input: "undo\n").exit_code == 1
+    expect read_file("a") == one_round and read_file("b") == two_rounds
+    expect run_command("--resume a --save ./a", input: "undo\n").exit_code == 0
+    expect read_file("a") == easy_heading
+  })
+}
+
+test "--watch finishes a resumed game as it would have gone" with scenarios {
+  with_game(() => {
+    _ = run_command("--seed 3 --level easy --watch easy --save whole")
+    whole = read_file("whole") else panic("it wasn't saved")
+    write_file("part", whole.lines()[..20].join("\n"))
+    run = run_command("--resume part --watch easy")
+    expect run.exit_code == 0
+      and not run.stdout.contains("You are Red")
+      and not run.stdout.contains(prompt)
+    expect read_file("part") == whole
+  })
+}
+
+test "a bad record is refused whole" with scenarios {
+  with_game(() => {
+    bad = "{one_round}\nq k4\nrest\n"
+    write_file("bad.sail", bad)
+    write_file("bytes.sail", concat([one_round, [0xff]]))
+    (name, reason) = each(
+      (
+        "bad.sail",
+        "line 7: She can't get there in three steps, without crossing a cut or a rival.",
+      ),
+      ("bytes.sail", "line 6: Expected a move, such as `p f3 up` or `rest`."),
+      ("missing.sail", "no such file or folder"),
+    )
+    expect run_command("{each("--resume", "--save a --resume")} {name}")
+      == CommandResult { exit_code: 1, stderr: "sail: {name}: {reason}\n" }
+    expect read_file("bad.sail") == bad and read_file("a") is none
+  })
+}
+
+test "a resumed game has its own seed and level" with scenarios {
+  with_game(() => {
+    write_file("good.sail", one_round)
+    (option, value) = each(("--seed", "2"), ("--level", "normal"), ("--level", "easy"))
+    run = run_command("--resume good.sail {option} {value}")
+    expect run.exit_code == 2 and run.stdout == "" and run.stderr.contains(option)
+  })
+}
+
+// `check_all_or_nothing` won't do here, since it wants a failed write to end the game.
+test "a kept record is old or new, whenever the disk fails or the game is killed" with scenarios {
+  with_game(() => {
+    write_file("a", two_rounds)
+    write_file("list.txt", "eggs\n")
+    simulate(() => {
+      run = run_command("--resume a", input: "save list.txt\nundo\n")
+      if run.exit_code == 0 and not run.stdout.contains("Couldn't save to a.") {
+        expect read_file("a") == one_round
+      }
+    })
+
+    expect read_file("a") == two_rounds or read_file("a") == one_round
+    expect read_file("list.txt") == "eggs\n"
+  })
+}

@@ -39,6 +39,10 @@ pub fn Session.awaits_player(self) -> Bool { @stand_in is none and is_red_to_mov
 // Red's turn passes by itself while both its ants are away.
 fn is_red_to_move(game: Game) -> Bool { game.mover() == :red and game.has_ant_on_leaf(:red) }
 
+pub fn Session.title(self) -> Text {
+  "Cut Your Own Sail: leaf {@seed}, against the {@level.name} computer."
+}
+
 pub fn Session.board(self) -> List<Text> { [""] + picture.draw(@story.game) }
 
 // Plays a move for whichever side has the turn, and remembers it.
