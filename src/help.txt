@@ -20,3 +20,7 @@ and they miss 6 turns climbing back. With nobody on it, it just drops.
   look          show the leaf again
   save FILE     write the game to a new file, and keep that up to date
   quit          leave the game
+
+Start with --save FILE to keep a game from its first move, --resume FILE to go
+on with one, or --replay FILE to see it again. The file is plain text, with a
+line for each turn, and you may edit it.

@@ -16,9 +16,13 @@ data Options {
   watch: Level?,      // let the computer play Red too, at this level
   save: cli.File?,    // keep the game's record in this new file
   resume: cli.File?,  // go on with the game in this record, and keep it up to date
+  replay: cli.File?,  // show the game in this record, and do nothing else
 }
   where resume is none or seed is none, "--seed can't be used with --resume",
-    resume is none or level is none, "--level can't be used with --resume"
+    resume is none or level is none, "--level can't be used with --resume",
+    replay is none
+      or (seed is none and level is none and watch is none and save is none and resume is none),
+    "--replay can't be used with --seed, --level, --watch, --save or --resume"
 
 Options is cli.Cli {
   seed as "--seed N",
@@ -26,6 +30,8 @@ Options is cli.Cli {
   watch as "--watch",
   save as "--save FILE",
   resume as "--resume FILE"
+
+  replay as "--replay FILE"
 }
 
 // A seed that the program picks is short enough to type again.
@@ -91,6 +97,12 @@ fn main() -> u8 {
   claim never panics except ["deep recursion"]  // Only the computer's search recurses.
 
   options = cli.read<Options>("sail") catch e { return cli.report(e) }
+  if options.replay is some(file) {
+    recorded = keeper.load(named(file)) catch e { return refuse(e.message()) }
+    print_lines(recorded.replay())
+    return 0
+  }
+
   var saves = Keeper()
   var sitting = sit_down(options, edit saves) catch e { return refuse(e.message()) }
   Console.print(sitting.title())

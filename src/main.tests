@@ -375,7 +375,7 @@ test "a bad record is refused whole" with scenarios {
       ("bytes.sail", "line 6: Expected a move, such as `p f3 up` or `rest`."),
       ("missing.sail", "no such file or folder"),
     )
-    expect run_command("{each("--resume", "--save a --resume")} {name}")
+    expect run_command("{each("--resume", "--save a --resume", "--replay")} {name}")
       == CommandResult { exit_code: 1, stderr: "sail: {name}: {reason}\n" }
     expect read_file("bad.sail") == bad and read_file("a") is none
   })
@@ -404,5 +404,83 @@ test "a kept record is old or new, whenever the disk fails or the game is killed
 
     expect read_file("a") == two_rounds or read_file("a") == one_round
     expect read_file("list.txt") == "eggs\n"
+  })
+}
+
+const whole_game = """
+  q c2 down, y c6 up, q b2 down, y b6 up, q c2 right, y c6 right
+  q c1 right, y c7 right, p d2 down, z d5 up, p d2 down, z f6 up
+  p e2 down, y e5 up, q f3 up, z f6 right, q f2 right, y e5 right
+  rest, y d5 left, rest, y d5 left, q f5 up, rest
+  p g4 down, rest, p h4 down, y g3 down, p i5 up, y j3 left
+  q f5 up, y j5 right, p i5 right, z g4, rest, z i4 right
+  rest, z j4 left, q g4 left, rest, p g3 left, rest
+  q f4 right, y e3 down, q g4 left, y f3 down, rest, y e3 left
+  rest, z d4 up, p c3 down, z c5 up, q b4 up, y c4 down
+  q b5 up, y e4 right, p c3 down, y e4 right, rest, y f4 left
+  """
+
+test "a replay tells each recorded turn, and shows the leaf as it shrinks" with scenarios {
+  with_game(() => {
+    saved = "Cut Your Own Sail\nleaf 3\nlevel easy\n{whole_game.replace(", ", "\n")}\n"
+    write_file("whole.sail", saved)
+    run = run_command("--replay whole.sail")
+    expect run.exit_code == 0 and run.stdout.count("A steal for Red!") == 1
+    expect run.stdout.lines().filter(line => line.ends_with("still attached.")) == [
+      "Round 1 of 30.  Red 0, Black 0.  0 dropped, 52 still attached.",
+      "Round 4 of 30.  Red 4, Black 0.  0 dropped, 48 still attached.",
+      "Round 5 of 30.  Red 4, Black 4.  0 dropped, 44 still attached.",
+      "Round 9 of 30.  Red 10, Black 4.  0 dropped, 38 still attached.",
+      "Round 12 of 30.  Red 10, Black 12.  0 dropped, 30 still attached.",
+      "Round 17 of 30.  Red 17, Black 12.  0 dropped, 23 still attached.",
+      "Round 20 of 30.  Red 17, Black 19.  0 dropped, 16 still attached.",
+      "Round 23 of 30.  Red 25, Black 19.  0 dropped, 8 still attached.",
+      "Round 25 of 30.  Red 25, Black 21.  0 dropped, 6 still attached.",
+      "Round 28 of 30.  Red 26, Black 22.  0 dropped, 4 still attached.",
+      "Round 29 of 30.  Red 29, Black 22.  0 dropped, 1 still attached.",
+      "Red 29, Black 23.  0 dropped, 0 still attached.",
+    ]
+    expect run.stdout.ends_with("The stem is bare, and Red wins by 6 cells.\n")
+  })
+}
+
+test "a watched game replays just as it was printed" with scenarios {
+  with_game(() => {
+    watched = run_command("--seed {each(3, 122)} --level easy --watch easy --save a")
+    expect run_command("--replay a") == watched
+  })
+}
+
+test "a replay stops where its record does, waits for no input and writes nothing" with scenarios {
+  with_game(() => {
+    by_hand = "{easy_heading}Pip e3 u"
+    write_file("a", by_hand)
+    expected = """
+      Cut Your Own Sail: leaf 1, against the easy computer.
+      {board(after(1, ""))}
+      Pip walks to e3 and cuts e3-e2.
+      {closing(after(1, "pip e3 up"))}
+      """
+    process = start_command("--replay a")
+    expect process.wait_for_exit(1s) == 0 and process.stdout() == "{expected}\n"
+    expect read_file("a") == by_hand
+  })
+}
+
+test "a replay takes no other option" with scenarios {
+  with_game(() => {
+    write_file("a", one_round)
+    other = each("--seed 1", "--level normal", "--watch easy", "--save b", "--resume a")
+    run = run_command("--replay a {other}")
+    expect run.exit_code == 2 and run.stdout == "" and run.stderr.contains(other.cut(' ').0)
+  })
+}
+
+test "the help names each way to keep a game" with scenarios {
+  with_game(() => {
+    shown = each(run_command("--help"), run_command("", input: "help\n")).stdout
+    for way in ["undo", "save FILE", "--save FILE", "--resume FILE", "--replay FILE"] {
+      expect shown.contains(way)
+    }
   })
 }

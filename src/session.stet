@@ -29,6 +29,8 @@ pub fn Session.new(seed: Int, level: Level, stand_in: Level? = none) -> Session 
   Session { seed, story: Story(Game(growth.grow(seed))), level, stand_in }
 }
 
+pub fn Session.opening(self) -> Story { @past.first()?.before else @story }
+
 // Each turn of both sides so far, apart from those that were taken back.
 pub fn Session.moves(self) -> List<Move> { @past.map(turn => turn.move) }
 
@@ -43,7 +45,9 @@ pub fn Session.title(self) -> Text {
   "Cut Your Own Sail: leaf {@seed}, against the {@level.name} computer."
 }
 
-pub fn Session.board(self) -> List<Text> { [""] + picture.draw(@story.game) }
+pub fn Session.board(self) -> List<Text> { board_of(@story.game) }
+
+fn board_of(game: Game) -> List<Text> { [""] + picture.draw(game) }
 
 // Plays a move for whichever side has the turn, and remembers it.
 pub fn Session.play(edit self, move: Move) -> List<Text> {
@@ -77,12 +81,31 @@ pub fn Session.play_computer(edit self) -> List<Text> {
   level = if before.mover() == :red and @stand_in is some(red_level) { red_level } else { @level }
   move = computer.choose(before, level)
   var lines = @play(move) catch _ { panic("the computer's move is allowed") }
+  if @stand_in is not none {
+    lines.append(board_for_watcher(before, @story.game))
+  } else if @awaits_player() and not @is_over() {
+    lines.append(@board())
+  }
 
-  // Someone who's only watching sees the leaf each time that it shrinks.
-  has_shrunk = @story.game.attached_count() < before.attached_count()
-  wants_board = if @stand_in is none { @awaits_player() } else { has_shrunk }
-  if wants_board and not @is_over() { lines.append(@board()) }
   lines
+}
+
+// Someone who's only watching sees the leaf each time that it shrinks, until the game is over.
+fn board_for_watcher(before: Game, after: Game) -> List<Text> {
+  has_shrunk = after.attached_count() < before.attached_count()
+  if has_shrunk and not after.is_over() { board_of(after) } else { [] }
+}
+
+// All that someone would have seen who had watched the game so far.
+pub fn Session.replay(self) -> List<Text> {
+  var retold = copy @opening()
+  var lines = [@title()] + board_of(retold.game)
+  for turn in @past {
+    lines.append(retold.play(turn.move) catch _ { panic("the move was allowed the first time") })
+    lines.append(board_for_watcher(turn.before.game, retold.game))
+  }
+
+  lines + @closing()
 }
 
 // Carries out a line that the player typed. Only a move that's allowed uses up the turn.
