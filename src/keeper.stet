@@ -61,6 +61,9 @@ pub fn Keeper.update(self, sitting: Session) {
 // Replaces the file in one step. One that has the text already is left alone, so it's no trouble to
 // look at a game on a disk that can't be written.
 fn overwrite(path: Path, text: Str) {
+  // A record may have come from a pipe, and reading that again would wait forever.
+  if io.stat(path) is some(found) and found.kind != :file { fail io.error(path, :not_file) }
+
   seen = file_changes.snapshot(path)
   if seen.bytes is some(saved) and saved == text.bytes { return }
   seen.replace_if_unchanged(path, text)
