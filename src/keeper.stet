@@ -30,6 +30,8 @@ pub type Keeper { kept: File? }
 pub fn Keeper.new() -> Keeper { Keeper { kept: none } }
 
 pub fn Keeper.resume(edit self, file: File, stand_in: Level?) -> Session {
+  claim identical(@kept, if succeeds { some(file) } else { old @kept })
+
   sitting = load(file, stand_in)
   @kept = file
   sitting
@@ -37,6 +39,13 @@ pub fn Keeper.resume(edit self, file: File, stand_in: Level?) -> Session {
 
 // Saves to a free name or to the kept file. If that succeeds, it's the kept file from now on.
 pub fn Keeper.save(edit self, file: File, sitting: Session) {
+  // The only file that it replaces is the kept one, and a failure leaves that one kept.
+  claim before overwrite(path, _) {
+    old @kept is some(kept) and io.is_same_file(kept.path, path) returned true
+  }
+
+  claim identical(@kept, if succeeds { some(file) } else { old @kept })
+
   text = record.write(sitting)
   {
     if not io.exists(file.path) {
@@ -54,6 +63,8 @@ pub fn Keeper.save(edit self, file: File, sitting: Session) {
 }
 
 pub fn Keeper.update(self, sitting: Session) {
+  claim before overwrite(path, _) { @kept is some(file) and identical(path, file.path) }
+
   kept = @kept else return
   overwrite(kept.path, record.write(sitting)) catch _ { fail Trouble.unsaved(kept.name) }
 }
@@ -61,6 +72,11 @@ pub fn Keeper.update(self, sitting: Session) {
 // Replaces the file in one step. One that has the text already is left alone, so it's no trouble to
 // look at a game on a disk that can't be written.
 fn overwrite(path: Path, text: Str) {
+  claim never uses files except [files.read, file_changes.Snapshot.replace_if_unchanged]
+  claim before file_changes.Snapshot.replace_if_unchanged(_, replaced, _) {
+    identical(replaced, path)
+  }
+
   // A record may have come from a pipe, and reading that again would wait forever.
   if io.stat(path) is some(found) and found.kind != :file { fail io.error(path, :not_file) }
 

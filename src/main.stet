@@ -96,6 +96,10 @@ fn refuse(reason: Str) -> u8 { io.report(1, "sail: {system.unquoted_line(reason)
 fn main() -> u8 {
   claim never panics except ["deep recursion"]  // Only the computer's search recurses.
 
+  // A file is only ever written whole: under a name that was free, or in place of the kept one.
+  claim never uses files except [files.read, io.save_new, keeper.overwrite]
+  claim never uses keeper.overwrite except [Keeper.save, Keeper.update]
+
   options = cli.read<Options>("sail") catch e { return cli.report(e) }
   if options.replay is some(file) {
     recorded = keeper.load(named(file)) catch e { return refuse(e.message()) }

@@ -34,6 +34,8 @@ pub fn BadLine.message(self) -> Text {
 
 // Plays a record's moves by the rules, and returns the session that they lead to.
 pub fn read(text: Str, stand_in: Level? = none) -> Session {
+  claim if succeeds { result.opening() == Session(result.seed, result.level).story }
+
   lines = text.lines()
   var number: Size = 0
   if next_words(lines, edit number) != unicode.words(title) {
@@ -71,6 +73,9 @@ fn parse_level(words: [Str]) -> Level? {
 }
 
 fn play_line(edit sitting: Session, line: Str) {
+  claim sitting.opening() == (old sitting).opening()
+  claim sitting.seed == (old sitting).seed and sitting.level == (old sitting).level
+
   wish = command.parse(line) catch _ { fail Flaw.not_a_move }
   :play(order) = wish else fail Flaw.not_a_move
   _ = sitting.play(order.move(sitting.story.game)) catch refusal { fail Flaw.refused(refusal) }

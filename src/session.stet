@@ -2,7 +2,7 @@
 import ./ants { Ant }
 import ./command { Order }
 import ./computer { Level }
-import ./game { Game, Move, Refusal, has_turn }
+import ./game { Game, Move, Refusal, has_turn, is_allowed }
 import ./growth
 import ./parade
 import ./picture
@@ -22,9 +22,19 @@ pub type Session {
   stand_in: Level? = none,
   has_quit: Bool = false,
 }
+  // Each remembered move leads to the next position, and the last one to the game as it stands.
+  claim every at, turn in @past {
+    turn.before.after(turn.move) == story_at(@past, @story, at + 1)
+  }
+
+// How things stood once that many turns had been played.
+spec fn story_at(past: [PastTurn], now: Story, turns: Int) -> Story {
+  if 0 <= turns < past.size { past[turns].before } else { now }
+}
 
 pub fn Session.new(seed: Int, level: Level, stand_in: Level? = none) -> Session {
   claim result.story.game.turn == 0 and not result.has_quit
+  claim result.past.is_empty() and result.story == Story(Game(growth.grow(seed)))
 
   Session { seed, story: Story(Game(growth.grow(seed))), level, stand_in }
 }
@@ -51,6 +61,19 @@ fn board_of(game: Game) -> List<Text> { [""] + picture.draw(game) }
 
 // Plays a move for whichever side has the turn, and remembers it.
 pub fn Session.play(edit self, move: Move) -> List<Text> {
+  claim fails == ((old @story.game).refusal(move) is not none)
+  claim identical(self, Session { ..old self, story: @story, past: @past })
+  claim if fails {
+    identical(self, old self)
+  } else {
+    (old @story.game).after(move) returns next
+      and @story.game == next
+      and @past == old @past + [PastTurn { before: old @story, move }]
+  }
+
+  claim if succeeds { @story.game.turn == old @story.game.turn + 1 }
+  claim @opening() == (old self).opening()
+
   turn = PastTurn { before: @story, move }
   lines = @story.play(move)
   @past.push(turn)
@@ -69,6 +92,7 @@ pub fn Session.play_computer(edit self) -> List<Text> {
   claim never panics except ["deep recursion"]
   claim identical(self, Session { ..old self, story: @story, past: @past })
   claim @story.game.turn == old @story.game.turn + 1
+  claim @past.size == old @past.size + 1 and @opening() == (old self).opening()
 
   // The move that's really played drops none of the mover's ants.
   claim every ant: Ant {
@@ -81,6 +105,14 @@ pub fn Session.play_computer(edit self) -> List<Text> {
   level = if before.mover() == :red and @stand_in is some(red_level) { red_level } else { @level }
   move = computer.choose(before, level)
   var lines = @play(move) catch _ { panic("the computer's move is allowed") }
+  prove before.after(move) returns _
+  prove identical(@story.game, before.after(move))
+  prove every ant: Ant {
+    if ant.team == before.mover() and before.place(ant) is :on(_) {
+      @story.game.place(ant) is not :fallen(_)
+    }
+  }
+
   if @stand_in is not none {
     lines.append(board_for_watcher(before, @story.game))
   } else if @awaits_player() and not @is_over() {
@@ -100,7 +132,9 @@ fn board_for_watcher(before: Game, after: Game) -> List<Text> {
 pub fn Session.replay(self) -> List<Text> {
   var retold = copy @opening()
   var lines = [@title()] + board_of(retold.game)
-  for turn in @past {
+  for at, turn in @past {
+    invariant retold == story_at(@past, @story, at)
+
     lines.append(retold.play(turn.move) catch _ { panic("the move was allowed the first time") })
     lines.append(board_for_watcher(turn.before.game, retold.game))
   }
@@ -118,12 +152,15 @@ pub fn Session.answer(edit self, line: Str) -> List<Text> {
   // Only `quit` ends the sitting early, and no line changes a level.
   claim @has_quit == (old @has_quit or command.parse(line) returns :quit)
   claim @level == old @level and @stand_in == old @stand_in
+  claim @seed == old @seed and @opening() == (old self).opening()
   claim if command.parse(line) returns :play(order)
       and order.move(old @story.game) returns move
       and (old @story.game).after(move) returns next {
-    @story.game == next
-  } else if not (command.parse(line) returns :undo) {
-    identical(@story, old @story)
+    @story.game == next and @past == old @past + [PastTurn { before: old @story, move }]
+  } else if command.parse(line) returns :undo {
+    is_taken_back(old self, self)
+  } else {
+    identical(@story, old @story) and @past == old @past
   }
 
   @obey(command.parse(line)) catch e {
@@ -152,7 +189,26 @@ fn Session.obey(edit self, wish: command.Command) -> List<Text> {
   }
 }
 
+// It was Red's turn, and didn't pass by itself.
+spec fn was_reds_move(turn: PastTurn) -> Bool {
+  game = turn.before.game
+  has_turn(:red, game.turn) and (game.place(:pip) is :on(_) or game.place(:quill) is :on(_))
+}
+
+// Red's last move is gone, with just the turns since. If Red hasn't moved, nothing has changed.
+spec fn is_taken_back(before: Session, after: Session) -> Bool {
+  if every turn in before.past { not was_reds_move(turn) } { return identical(after, before) }
+  left = after.past.size
+  left < before.past.size
+    and was_reds_move(before.past[left])
+    and (every later in left + 1..before.past.size { not was_reds_move(before.past[later]) })
+    and after.past == before.past[..left]
+    and after.story == before.past[left].before
+}
+
 fn Session.undo(edit self) -> List<Text> {
+  claim is_taken_back(old self, self)
+
   at = @past.find_last_where(turn => is_red_to_move(turn.before.game))
     else return ["There's nothing to take back."]
   undone = @past[at]
@@ -178,4 +234,23 @@ fn verdict(game: Game) -> Text {
   lead = game.score(:red) - game.score(:black)
   if lead == 0 { return "{ending}, and it's a draw." }
   "{ending}, and {if lead > 0 { "Red" } else { "Black" }} wins by {lead.abs().with_noun("cell", "cells")}."
+}
+
+// However two sessions came about, the same moves from the same opening give the same game and the
+// same steals, now and at each turn before.
+pub proof fn the_moves_decide_the_game(one: Session, other: Session, turns: Size) {
+  require one.opening() == other.opening() and one.moves() == other.moves()
+  require turns <= one.past.size
+  claim story_at(one.past, one.story, turns) == story_at(other.past, other.story, turns)
+
+  if turns > 0 { the_moves_decide_the_game(one, other, turns - 1) }
+}
+
+// No session holds a move that the rules forbid, or a position that its move doesn't give.
+pub proof fn every_turn_kept_to_the_rules(sitting: Session, at: Size) {
+  require at < sitting.past.size
+
+  spec turn = sitting.past[at]
+  claim if turn.before.game.refusal(turn.move) returns _ { is_allowed(turn.before.game, turn.move) }
+  claim story_at(sitting.past, sitting.story, at + 1).game == turn.before.game.after(turn.move)
 }

@@ -47,6 +47,13 @@ pub fn Story.play(edit self, move: Move) -> List<Text> {
   lines
 }
 
+// The story as it would be after a move, or none if that's refused.
+pub fn Story.after(self, move: Move) -> Story? {
+  var next = copy self
+  _ = next.play(move) catch _ { return none }
+  next
+}
+
 fn Story.tell_action(self, before: Game, action: Action) -> Text {
   (name, square) = (action.ant.title, name_of(action.to))
   has_walked = before.place(action.ant) != :on(action.to)
