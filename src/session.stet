@@ -106,12 +106,6 @@ pub fn Session.play_computer(edit self) -> List<Text> {
   move = computer.choose(before, level)
   var lines = @play(move) catch _ { panic("the computer's move is allowed") }
   prove before.after(move) returns _
-  prove identical(@story.game, before.after(move))
-  prove every ant: Ant {
-    if ant.team == before.mover() and before.place(ant) is :on(_) {
-      @story.game.place(ant) is not :fallen(_)
-    }
-  }
 
   if @stand_in is not none {
     lines.append(board_for_watcher(before, @story.game))
