@@ -29,8 +29,7 @@ Options is cli.Cli {
   level as "--level",
   watch as "--watch",
   save as "--save FILE",
-  resume as "--resume FILE"
-
+  resume as "--resume FILE",
   replay as "--replay FILE"
 }
 
