@@ -25,6 +25,31 @@ Type a move on each line. `p f3 up` walks Pip to f3 and bites that square's uppe
 walks Quill, `q up` bites where she stands, and `rest` passes. `try p f3 up` shows what a move would
 do. There are also `hint`, `look`, `help` and `quit`.
 
+## Keeping a game
+`undo` takes back your last move and every turn since, and can be repeated back to round 1.
+`save monday.sail` writes the game's record, and keeps that file up to date until you save to
+another name. It won't replace any other file, and if a write fails, it says so and play goes on.
+
+    tmp/main --save monday.sail                    # keep it from the start, with --watch too
+    tmp/main --resume monday.sail                  # play on, and keep that file up to date
+    tmp/main --resume monday.sail --save try.sail  # play on, and leave monday.sail as it is
+    tmp/main --resume monday.sail --watch hard     # the computer finishes your game
+    tmp/main --replay monday.sail                  # show it again, as a watched game
+
+`--resume` takes no `--seed` or `--level`, and `--replay` takes no other option. A record is plain
+text, with three heading lines and then each turn of both sides. Any pass is `rest`.
+
+    Cut Your Own Sail
+    leaf 1
+    level easy
+    p e3 up
+    y c2 down
+
+You may edit it, with blank lines, Windows line ends and any spelling of a move that can be typed.
+Its moves are played as written. One with a bad heading or a move that isn't allowed is refused
+whole, with the number of its first bad line. The exit code is 1 for that, for a record that can't
+be read and for a `--save` that can't begin, and 2 for a wrong option.
+
 ## The rules
 - You're Red, and move first. On a turn, one ant walks up to three steps and may then bite once.
   She can't cross a cut, share a square, or pass a rival except on the stem.
@@ -56,8 +81,16 @@ These hold for every leaf and every move, in the calls that return.
 - A game starts in round 1, with every ant on the stem. It's over exactly when 30 rounds have been
   played or the stem is bare, so none has more than 60 moves. Until then there's always a move.
 - The move that the computer plays is always allowed, and never drops one of its own ants.
-- A typed line changes the game only if it's read as a move that's allowed, and then plays that
-  move. `try` and `hint` play nothing, no line changes a level, and only `quit` quits.
+- Apart from `undo`, a typed line changes the game only if it's read as a move that's allowed, and
+  then plays that move. `try` and `hint` play nothing, no line changes a level, and only `quit`
+  quits.
+- `undo` takes back Red's last turn that didn't pass by itself, and just the turns since. If there's
+  none, it changes nothing.
+- Whether it was played, taken back or read from a record, a game is just what its remaining moves
+  give on its leaf, steals included, and each of those moves was allowed. So no record brings about
+  a position that the rules don't allow. That those are the moves in the file is only tested.
+- A file is only written by the library's calls that write all of it or none, and only under a free
+  name or in place of the kept file. A save that fails doesn't change which file is kept.
 - You never move for Black. Unless you're watching, the computer takes Red's turn only while both
   your ants are away.
 - Growing a leaf, answering a line and playing the computer's turn never loop forever.
@@ -69,7 +102,7 @@ These hold for every leaf and every move, in the calls that return.
   cut when it has no bites left. They say nothing of how thick a grown leaf's edges are.
 - Apart from ruling out panics, they begin once a line has been read as a command, and end before
   anything is put into words or drawn. They don't say that `main` goes on asking until the game
-  ends.
+  ends, or what it saves and when.
 - A computer that always rested would satisfy them.
 
 ## What's only tested
@@ -77,6 +110,11 @@ These hold for every leaf and every move, in the calls that return.
   the game's cells, edges and ants, and each round that's promised with the one in which the ant
   really comes back. The closing map, the parade, the steals, `try` and color are compared with
   random games too. The other messages have examples.
+- That a record reads back as the game that wrote it, in random games with undos, and that a replay
+  prints what was watched. Edited and bad records have examples, as does the computer's answering
+  the same way after an undo or a resume.
+- That the kept file is up to date, and is whole after a kill, a power cut or a failing disk, which
+  are simulated. Links and pipes are tried on a real disk, in test/keep.sh.
 - Who gets the other odd cells, for every set of riders, every biter and every size up to 17.
 - That the computer considers every move and takes steals, that each side plays at its chosen level,
   and that a hint is the hard level's move. In random games, it counts on just the walks that the
