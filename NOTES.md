@@ -1,9 +1,10 @@
 # Notes
 
 ## Open questions about the spec
-- **What if something else changes the kept file during a game?** Here the file is known by its
-  name, so an edit made meanwhile is overwritten, and of two games resumed from one file, the last
-  to write wins. The alternative is to stop keeping it, and say that it couldn't be saved.
+- **May `hasty` drop its own ant?** Its ticket has it free the most cells, "whoever gets them, and
+  even if nobody does", but the spec says that the computer never drops its own ant when it has a
+  harmless move (rule 4). Here the spec wins: `hasty` passes over any cut that would drop one of its
+  own ants, and takes the largest of the others, or else plays what `easy` would.
 
 ## Rules that must always hold
 1. Every cell is attached, carried home or dropped, and is never counted twice.
@@ -16,10 +17,11 @@
 7. The drawn leaf shows the game's own cells, edges and ants whenever the player is asked to move.
 8. A game that's resumed, replayed or taken back is exactly the game that its remaining moves give:
    the same leaf, ants, waits, scores, steals and parade. The computer answers the same move in the
-   same way.
+   same way, at every level.
 9. No record can bring about a position that the rules don't allow.
 10. Saving never harms another file, and never leaves a record half written, even if the write fails
     or the program is killed.
+11. A change that something else has made to the kept file since the last save isn't overwritten.
 
 ## Other rules
 - Rivals who ride one piece lift it together, and share it evenly.
@@ -39,6 +41,7 @@
   of the leaf. It scores the same as any other.
 - If some move looks better to the computer than resting, it bites or improves its position, even
   where a rival could answer that. It waits instead only if it foresees that the game depends on it.
+- `hasty` makes its cut even if that ends the game and loses it.
 - A hint is the hard level's move, whatever level the computer plays at.
 - `quit` or the end of the input shows the parade so far, names no winner, and exits with 0.
 - Color is used only on a terminal, and not if `NO_COLOR` is set.
@@ -48,7 +51,12 @@
   and for `--save` beside `--resume`.
 - A kept file that's already up to date isn't written. One that was edited by hand is respelled when
   it's resumed, and one that has gone missing is made again.
-- A kept file that can't be written is still kept. It's tried, and reported, before each prompt and
-  before the closing.
+- The kept file has been changed if its bytes aren't those that this game last read or wrote there,
+  even if they spell the same game, or if a folder or a pipe has taken its place. That's looked for
+  before each prompt and before the closing, even if there's nothing new to save.
+- If a `save` to the kept file is the first to find it changed, its whole answer is that the file is
+  no longer kept. A `save` to another name says nothing of the old file.
+- A kept file that can't be read or written is still kept. It's tried, and reported, before each
+  prompt and before the closing.
 - A watched game has no prompts, so it's saved only at its start and its end.
 - `--help` shows the help, even beside `--replay`.
