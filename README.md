@@ -18,12 +18,18 @@ and bite through the edges between its cells. Whoever carries more cells home by
 
     stet build
     tmp/main                        # play a random leaf
-    tmp/main --seed 1 --level easy  # the levels are easy, normal and hard
+    tmp/main --seed 1 --level easy  # the levels are hasty, easy, normal and hard
     tmp/main --watch hard           # the computer plays your side too
 
 Type a move on each line. `p f3 up` walks Pip to f3 and bites that square's upper side, `q b3` only
 walks Quill, `q up` bites where she stands, and `rest` passes. `try p f3 up` shows what a move would
 do. There are also `hint`, `look`, `help` and `quit`.
+
+For a first game, try `--level hasty`, which can't resist cutting something loose. If it can set a
+piece free without dropping one of its own ants, it frees the most cells that it can, whoever gets
+them, and even if nobody does. Among equals, it takes the move that scores most for its own team,
+then Pip before Quill or Yara before Zed, then the square that she bites from, by column and then by
+row, and then the side: up, right, down, left. Otherwise it plays just what `easy` would.
 
 ## Keeping a game
 `undo` takes back your last move and every turn since, and can be repeated back to round 1.

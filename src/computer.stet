@@ -1,11 +1,14 @@
 // Chooses the computer's move, by an alpha-beta search of the most promising few at each turn.
+// The hasty level only searches if it can't cut a piece free.
 import ./ants { Ant, Team }
-import ./game { Game, Move, strength }
+import ./game { Action, Game, Move, strength }
+import ./grid { Side }
 import ./outlook
 import ./plans { Plan }
 
 // `depth` is the turns that it looks ahead, and `width` the moves that it follows up at the first.
 pub table Level | depth: Int | width: Int | wariness: F64 {
+  hasty         | 1          | 1          | 0.0
   easy          | 1          | 1          | 0.0
   normal        | 2          | 12         | 0.8
   hard          | 4          | 12         | 0.8
@@ -39,6 +42,8 @@ pub fn choose(game: Game, level: Level) -> Move {
     }
   }
 
+  if level == :hasty and largest_cut(game) is some(move) { return move }
+
   search = Search { team: game.mover(), level, plans: plans.find(game.leaf, 2 * strength) }
   options = search.options(game, level.width)
   standstill = search.glance(game.after(:rest) catch _ { panic("a rest was refused") })
@@ -58,6 +63,31 @@ pub fn choose(game: Game, level: Level) -> Move {
   }
 
   best
+}
+
+// Returns the harmless move that frees the most cells, or none if no harmless move frees any.
+fn largest_cut(game: Game) -> Move? {
+  var cuts = List<Cut>()
+  for move in game.moves() {
+    :act(action) = move else continue
+    side = action.bite else continue
+    next = game.after(move) catch _ { panic("a listed move was refused") }
+    cells = game.attached_count() - next.attached_count()
+    if cells > 0 and not drops_own_ant(game, next) {
+      cuts.push(Cut { action, side, cells, score: next.score(game.mover()) })
+    }
+  }
+
+  :act(try cuts.min_by(cut => cut.rank())?.action)
+}
+
+// A bite that frees some cells, and the score that it leaves the biter's team with.
+type Cut { action: Action, side: Side, cells: Size, score: Size }
+
+// The best cut has the lowest rank. Ants, squares and sides are numbered in the order of
+// preference.
+fn Cut.rank(self) -> (Int, Int, Int, Int, Int) {
+  (-@cells, -@score, Int(@action.ant), @action.to, Int(@side))
 }
 
 fn is_bite(move: Move) -> Bool { move is :act(action) and action.bite is not none }

@@ -23,7 +23,7 @@ pub fn BadLine.message(self) -> Text {
   reason: Text = match @flaw {
     :no_title => "Expected `{title}`."
     :no_leaf => "Expected the leaf's number, as in `leaf 1`."
-    :no_level => "Expected `level easy`, `level normal` or `level hard`."
+    :no_level => "Expected `level hasty`, `level easy`, `level normal` or `level hard`."
     :not_a_move => "Expected a move, such as `p f3 up` or `rest`."
     :refused(:not_your_ant) => "It's the other side's turn."  // The usual words are for Red.
     :refused(refusal) => story.explain(refusal)

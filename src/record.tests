@@ -42,10 +42,13 @@ test "the first bad line is named, counting blank ones" {
     ("\neggs\nmilk\n", "line 2: Expected `Cut Your Own Sail`."),
     ("{title}\nlevel easy\nleaf 1\n", "line 2: Expected the leaf's number, as in `leaf 1`."),
     ("{title}\nleaf 9223372036854775808\n", "line 2: Expected the leaf's number, as in `leaf 1`."),
-    ("{title}\nleaf 1\n", "line 3: Expected `level easy`, `level normal` or `level hard`."),
+    (
+      "{title}\nleaf 1\n",
+      "line 3: Expected `level hasty`, `level easy`, `level normal` or `level hard`.",
+    ),
     (
       "{title}\nleaf 1\n\nlevel x",
-      "line 4: Expected `level easy`, `level normal` or `level hard`.",
+      "line 4: Expected `level hasty`, `level easy`, `level normal` or `level hard`.",
     ),
     ("{heading}\nq k4\ndance\n", "line 5: {story.explain(:out_of_reach)}"),
     ("{heading}y c2 down\n", "line 4: It's the other side's turn."),

@@ -29,7 +29,8 @@ test "a hint can be typed back" {
   expect sitting.story.game.score(:red) == 4
 }
 
-// On this leaf, each level opens with a different move, from either side.
+// On this leaf, each level opens with a different move, from either side. But hasty has nothing to
+// cut free yet, and opens as easy does.
 const telling_seed = 0
 
 test "the levels can be told apart on the leaf that's used for it" {

@@ -27,6 +27,7 @@ expect_stronger() {
   [ $total -gt 0 ]
 }
 
+expect_stronger easy hasty
 expect_stronger normal easy
 expect_stronger hard normal
 
