@@ -35,6 +35,8 @@ row, and then the side: up, right, down, left. Otherwise it plays just what `eas
 `undo` takes back your last move and every turn since, and can be repeated back to round 1.
 `save monday.sail` writes the game's record, and keeps that file up to date until you save to
 another name. It won't replace any other file, and if a write fails, it says so and play goes on.
+If something else changes the kept file, the game leaves it alone, says once that it's no longer
+kept, and goes on. Save to a new name to keep the game again.
 
     tmp/main --save monday.sail                    # keep it from the start, with --watch too
     tmp/main --resume monday.sail                  # play on, and keep that file up to date

@@ -8,79 +8,136 @@ import ./session { Session }
 // A file, and its name as the player gave it.
 pub data File { name: Text, path: Path }
 
-pub type Trouble = taken(name: Text) | unsaved(name: Text) | unreadable(reason: Text)
+pub type Trouble =
+  | taken(name: Text)
+  | unsaved(name: Text)
+  | changed(name: Text)
+  | unreadable(reason: Text)
 
 pub fn Trouble.message(self) -> Text {
   match self {
     :taken(name) => "{name} is already there. Choose another name."
     :unsaved(name) => "Couldn't save to {name}."
+    :changed(name) => "{name} was changed by something else, so it's no longer kept."
     :unreadable(reason) => reason
   }
 }
 
-pub fn load(file: File, stand_in: Level? = none) -> Session {
-  contents = io.read(file.path) catch e { fail Trouble.unreadable(e.unquoted()) }
+pub fn load(file: File) -> Session { parse(file, read(file), none) }
+
+fn read(file: File) -> List<u8> {
+  io.read(file.path) catch e { fail Trouble.unreadable(e.unquoted()) }
+}
+
+fn parse(file: File, contents: [u8], stand_in: Level?) -> Session {
   record.read(contents.utf8_lossy(), stand_in) catch bad {
     fail Trouble.unreadable("{file.name}: {bad.message()}")
   }
 }
 
-pub type Keeper { kept: File? }
+data Kept { file: File, known: Known }
+
+// What this game last read or wrote in a file.
+data Known {
+  contents: List<u8>?,            // It's none for a pipe, which holds nothing once it's been read.
+  unconfirmed: List<u8>? = none,  // A write that may have happened, until the file can be read.
+}
+
+pub type Keeper { kept: Kept? }
 
 pub fn Keeper.new() -> Keeper { Keeper { kept: none } }
 
 pub fn Keeper.resume(edit self, file: File, stand_in: Level?) -> Session {
-  claim identical(@kept, if succeeds { some(file) } else { old @kept })
+  claim identical(@kept?.file, if succeeds { some(file) } else { (old @kept)?.file })
 
-  sitting = load(file, stand_in)
-  @kept = file
+  is_pipe = is_special(file.path) catch e { fail Trouble.unreadable(e.unquoted()) }
+  contents = read(file)
+  sitting = parse(file, contents, stand_in)
+  @kept = Kept { file, known: Known { contents: if is_pipe { none } else { contents } } }
   sitting
 }
 
 // Saves to a free name or to the kept file. If that succeeds, it's the kept file from now on.
 pub fn Keeper.save(edit self, file: File, sitting: Session) {
-  // The only file that it replaces is the kept one, and a failure leaves that one kept.
-  claim before overwrite(path, _) {
-    old @kept is some(kept) and io.is_same_file(kept.path, path) returned true
+  // The only file that it replaces is the kept one, and a failure leaves that one kept, unless
+  // something else has changed it.
+  claim before overwrite(path, _, _) {
+    old @kept is some(kept) and io.is_same_file(kept.file.path, path) returned true
   }
 
-  claim identical(@kept, if succeeds { some(file) } else { old @kept })
+  claim if fails Trouble.changed(_) {
+    @kept is none
+  } else {
+    identical(@kept?.file, if succeeds { some(file) } else { (old @kept)?.file })
+  }
 
   text = record.write(sitting)
   {
     if not io.exists(file.path) {
       io.save_new(file.path, text)  // This fails if someone takes the name meanwhile.
-    } else if @kept is some(kept) and io.is_same_file(kept.path, file.path) {
-      overwrite(file.path, text)
+    } else if edit @kept is some(kept) and io.is_same_file(kept.file.path, file.path) {
+      overwrite(file.path, edit kept.known, text)
     } else {
       fail io.error(file.path, :exists)
     }
   } catch e {
-    fail if e.reason is :exists { Trouble.taken(file.name) } else { Trouble.unsaved(file.name) }
+    fail if e.reason is :exists { Trouble.taken(file.name) } else { @give_up(file.name, e) }
   }
 
-  @kept = file
+  @kept = Kept { file, known: Known { contents: copy text.bytes } }
 }
 
-pub fn Keeper.update(self, sitting: Session) {
-  claim before overwrite(path, _) { @kept is some(file) and identical(path, file.path) }
+pub fn Keeper.update(edit self, sitting: Session) {
+  claim before overwrite(path, _, _) { old @kept is some(kept) and identical(path, kept.file.path) }
 
-  kept = @kept else return
-  overwrite(kept.path, record.write(sitting)) catch _ { fail Trouble.unsaved(kept.name) }
+  edit kept = @kept else return
+  overwrite(kept.file.path, edit kept.known, record.write(sitting)) catch e {
+    fail @give_up(kept.file.name, e)
+  }
 }
 
-// Replaces the file in one step. One that has the text already is left alone, so it's no trouble to
-// look at a game on a disk that can't be written.
-fn overwrite(path: Path, text: Str) {
+// Ends a save that has failed. If something else has changed the kept file, it's no longer kept.
+fn Keeper.give_up(edit self, name: Str, error: io.Error) -> Trouble {
+  if error.reason is :changed and @kept.take() is some(kept) { return :changed(kept.file.name) }
+  :unsaved(name)
+}
+
+// Replaces the file in one step, unless something else has changed it. One that has the text
+// already is left alone, so it's no trouble to look at a game on a disk that can't be written.
+fn overwrite(path: Path, edit known: Known, text: Str) {
   claim never uses files except [files.read, file_changes.Snapshot.replace_if_unchanged]
   claim before file_changes.Snapshot.replace_if_unchanged(_, replaced, _) {
     identical(replaced, path)
   }
 
+  seen = recognize(path, edit known)
+  if seen.bytes is some(saved) and saved == text.bytes { return }
+  seen.replace_if_unchanged(path, text) catch e {
+    // A write can fail once the new file is in place. Find out now, before anyone else changes it.
+    known.unconfirmed = copy text.bytes
+    { _ = recognize(path, edit known) } catch _ {}  // If this fails too, the next save finds out.
+    fail e
+  }
+
+  known = Known { contents: copy text.bytes }
+}
+
+// Reads the file, and fails with `changed` unless it's missing or holds what this game left there.
+fn recognize(path: Path, edit known: Known) -> file_changes.Snapshot {
   // A record may have come from a pipe, and reading that again would wait forever.
-  if io.stat(path) is some(found) and found.kind != :file { fail io.error(path, :not_file) }
+  if is_special(path) {
+    fail io.error(path, if known.contents is none { :not_file } else { :changed })
+  }
 
   seen = file_changes.snapshot(path)
-  if seen.bytes is some(saved) and saved == text.bytes { return }
-  seen.replace_if_unchanged(path, text)
+  if seen.bytes is some(found) {
+    if found != known.contents and found != known.unconfirmed { fail io.error(path, :changed) }
+    known.contents = found
+  }
+
+  known.unconfirmed = none
+  seen
 }
+
+// Something other than a plain file is there, such as a pipe or a folder.
+fn is_special(path: Path) -> Bool { io.stat(path) is some(found) and found.kind != :file }

@@ -50,7 +50,7 @@ fn save(edit saves: Keeper, name: Str, sitting: Session) -> Text {
   "Saved to {name}."
 }
 
-fn keep_up(saves: Keeper, sitting: Session) {
+fn keep_up(edit saves: Keeper, sitting: Session) {
   saves.update(sitting) catch e { Console.print(e.message()) }
 }
 
@@ -59,7 +59,7 @@ fn play(edit sitting: Session, edit saves: Keeper) {
   if not sitting.is_over() { print_lines(sitting.board()) }
   while not sitting.is_over() {
     if sitting.awaits_player() {
-      keep_up(saves, sitting)
+      keep_up(edit saves, sitting)
       Console.print("Your move, such as `p f3 up`, or `hint` or `help`:")
       line = input.read_line()?.utf8_lossy() else break
       if command.name_to_save(line) is some(name) {
@@ -72,7 +72,7 @@ fn play(edit sitting: Session, edit saves: Keeper) {
     }
   }
 
-  keep_up(saves, sitting)
+  keep_up(edit saves, sitting)
   print_lines(sitting.closing())
 }
 

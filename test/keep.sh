@@ -30,6 +30,28 @@ wait
 grep -q "Couldn't save to pipe." game
 [ -p pipe ]
 
+# Waits for a game's first prompt, runs a command, and then types a rest.
+rest_after() {
+  timeout 20 sh -c 'until grep -qs "Your move" prompted; do sleep 0.05; done'
+  sh -c "$1"
+  echo rest
+}
+
+# A folder or a pipe in place of the kept file is a change like any other.
+for make in mkdir mkfifo; do
+  rm -f prompted
+  rest_after "rm $make && $make $make" | timeout 20 "$PROGRAM" --save $make > prompted
+  [ "$(grep -c "^$make was changed by something else" prompted)" = 1 ]
+done
+[ -d mkdir ]
+[ -p mkfifo ]
+
+# A kept file that has gone missing behind a link is made again.
+ln -s new to-new
+rm prompted
+rest_after 'rm new' | "$PROGRAM" --resume to-new > prompted
+grep -q '^rest$' new
+
 # Ten million blank lines are counted, and then a move after the game's end is refused.
 { cat whole; head -c 10000000 /dev/zero | tr '\0' '\n'; echo rest; } > long
 status=0
