@@ -185,16 +185,34 @@ fn bite_refusal(leaf: Leaf, square: Square, side: Side) -> Refusal? {
 // Every move that the rules allow now.
 pub fn Game.moves(self) -> List<Move> {
   claim every move in result { is_allowed(self, move) }
+  claim every move: Move {
+    if is_allowed(self, move) { result.has(move) }
+  }
 
   if @is_over() { return [] }
   var moves: List<Move> = [:rest]
-  for ant in Ant.all {
+  for done, ant in Ant.all {
     invariant every move in moves { is_allowed(self, move) }
+    invariant moves.has(:rest)
+    invariant every action: Action {
+      if Int(action.ant) < done and is_allowed(self, :act(action)) { moves.has(:act(action)) }
+    }
 
     if ant.team != @mover() { continue }
-    for to in destinations(@leaf, @places, ant) {
+    squares = destinations(@leaf, @places, ant)
+    for at, to in squares {
+      invariant every action: Action {
+        if action.ant == ant and squares[..at].has(action.to) and is_allowed(self, :act(action)) {
+          moves.has(:act(action))
+        }
+      }
+
       moves.push(:act(Action { ant, to }))
-      for side in Side.all {
+      for tried, side in Side.all {
+        invariant every bite in Side.all[..tried] {
+          if bite_refusal(@leaf, to, bite) is none { moves.has(:act(Action { ant, to, bite })) }
+        }
+
         if bite_refusal(@leaf, to, side) is none {
           moves.push(:act(Action { ant, to, bite: side }))
         }

@@ -43,6 +43,10 @@ data Known {
   unconfirmed: List<u8>? = none,  // A write that may have happened, until the file can be read.
 }
 
+spec fn is_known(known: Known, bytes: List<u8>?) -> Bool {
+  bytes is none or bytes == known.contents or bytes == known.unconfirmed
+}
+
 pub type Keeper { kept: Kept? }
 
 pub fn Keeper.new() -> Keeper { Keeper { kept: none } }
@@ -89,6 +93,11 @@ pub fn Keeper.save(edit self, file: File, sitting: Session) {
 
 pub fn Keeper.update(edit self, sitting: Session) {
   claim before overwrite(path, _, _) { old @kept is some(kept) and identical(path, kept.file.path) }
+  claim if fails Trouble.changed(_) {
+    @kept is none
+  } else {
+    identical(@kept?.file, (old @kept)?.file)
+  }
 
   edit kept = @kept else return
   overwrite(kept.file.path, edit kept.known, record.write(sitting)) catch e {
@@ -106,8 +115,19 @@ fn Keeper.give_up(edit self, name: Str, error: io.Error) -> Trouble {
 // already is left alone, so it's no trouble to look at a game on a disk that can't be written.
 fn overwrite(path: Path, edit known: Known, text: Str) {
   claim never uses files except [files.read, file_changes.Snapshot.replace_if_unchanged]
-  claim before file_changes.Snapshot.replace_if_unchanged(_, replaced, _) {
-    identical(replaced, path)
+
+  // It only asks to replace this game's own bytes, or a file that's missing.
+  claim before file_changes.Snapshot.replace_if_unchanged(expected, replaced, _) {
+    identical(replaced, path) and is_known(old known, expected.bytes)
+  }
+
+  // What something else wrote never comes to count as this game's own.
+  claim every bytes in [known.contents, known.unconfirmed] {
+    is_known(old known, bytes) or (bytes is some(written) and written == text.bytes)
+  }
+
+  claim if succeeds {
+    known.contents is some(written) and written == text.bytes and known.unconfirmed is none
   }
 
   seen = recognize(path, edit known)
