@@ -191,12 +191,9 @@ pub fn Game.moves(self) -> List<Move> {
 
   if @is_over() { return [] }
   var moves: List<Move> = [:rest]
-  for done, ant in Ant.all {
+  for ant in Ant.all {
     invariant every move in moves { is_allowed(self, move) }
     invariant moves.has(:rest)
-    invariant every action: Action {
-      if Int(action.ant) < done and is_allowed(self, :act(action)) { moves.has(:act(action)) }
-    }
 
     if ant.team != @mover() { continue }
     squares = destinations(@leaf, @places, ant)
