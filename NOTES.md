@@ -58,5 +58,7 @@
   no longer kept. A `save` to another name says nothing of the old file.
 - A kept file that can't be read or written is still kept. It's tried, and reported, before each
   prompt and before the closing.
+- If a write fails and the file can't be read back either, the game later accepts both the old
+  record and the new one as its own.
 - A watched game has no prompts, so it's saved only at its start and its end.
 - `--help` shows the help, even beside `--replay`.

@@ -89,6 +89,8 @@ These hold for every leaf and every move, in the calls that return.
 - A game starts in round 1, with every ant on the stem. It's over exactly when 30 rounds have been
   played or the stem is bare, so none has more than 60 moves. Until then there's always a move.
 - The move that the computer plays is always allowed, and never drops one of its own ants.
+- If an allowed bite frees cells and drops none of its own ants, `hasty` picks the one that frees
+  the most, with ties broken as above. That it otherwise plays as `easy` does is only tested.
 - Apart from `undo`, a typed line changes the game only if it's read as a move that's allowed, and
   then plays that move. `try` and `hint` play nothing, no line changes a level, and only `quit`
   quits.
@@ -98,7 +100,10 @@ These hold for every leaf and every move, in the calls that return.
   give on its leaf, steals included, and each of those moves was allowed. So no record brings about
   a position that the rules don't allow. That those are the moves in the file is only tested.
 - A file is only written by the library's calls that write all of it or none, and only under a free
-  name or in place of the kept file. A save that fails doesn't change which file is kept.
+  name or in place of the kept file. A save that fails doesn't change which file is kept, unless it
+  finds that file changed, and then none is.
+- The library is only asked to replace the kept file if that's missing, or holds the bytes that the
+  game remembers as its own. That those are what it last read or wrote there is only tested.
 - You never move for Black. Unless you're watching, the computer takes Red's turn only while both
   your ants are away.
 - Growing a leaf, answering a line and playing the computer's turn never loop forever.
@@ -111,7 +116,9 @@ These hold for every leaf and every move, in the calls that return.
 - Apart from ruling out panics, they begin once a line has been read as a command, and end before
   anything is put into words or drawn. They don't say that `main` goes on asking until the game
   ends, or what it saves and when.
-- A computer that always rested would satisfy them.
+- Apart from `hasty`'s cuts, a computer that always rested would satisfy them.
+- The library looks at the kept file once more just before it replaces it. Two games take turns at
+  that, but a change that another program makes in that instant can still be lost.
 
 ## What's only tested
 - All that's printed. In random games, the drawn leaf is read back at every turn and compared with
@@ -123,6 +130,8 @@ These hold for every leaf and every move, in the calls that return.
   the same way after an undo or a resume.
 - That the kept file is up to date, and is whole after a kill, a power cut or a failing disk, which
   are simulated. Links and pipes are tried on a real disk, in test/keep.sh.
+- That a changed file is reported once and left alone, that the game's own failed write isn't taken
+  for a change, and that of two games on one file, neither loses a turn without saying so.
 - Who gets the other odd cells, for every set of riders, every biter and every size up to 17.
 - That the computer considers every move and takes steals, that each side plays at its chosen level,
   and that a hint is the hard level's move. In random games, it counts on just the walks that the
