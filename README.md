@@ -72,16 +72,16 @@ Two ants on one big piece are quickest, but a rival can step aboard for a share,
 before your second ant is on. An ant in a piece's last doorway keeps rivals out.
 
 ## What's proved
-These hold for every leaf and every move, in the calls that return.
+These hold for every leaf and every move.
 - Every cell is attached, carried home or dropped, and is in just one of those counts. Its fate is
   decided once, and the counts always add up to the same total.
 - A cell comes free exactly when no path of uncut edges leads from it to the stem any more. A bite
   thins only its own edge, and only by one.
 - A freed piece is carried by the ants who were standing on it if it has at most four cells for each
   of them. Otherwise it drops, and they fall. Any other ant on the leaf stays on it.
-- No ant ever carries more than four cells. Shares differ by one cell at most, and nobody gets more
-  than the biter if she rides, or else than her teammate if she does. A team's score grows by just
-  what its own ants carry.
+- No ant ever carries more than four cells. Shares differ by one cell at most. Nobody gets more than
+  the biter if she's on the piece, or than her teammate if only the teammate is. A team's score
+  grows by just what its own ants carry.
 - A rider misses two of her team's turns if she carries, and six if she falls. Nothing that happens
   meanwhile changes that, and she comes back to the farthest free square of the stem.
 - Until the game is over, a move is allowed exactly when it's a rest, or a walk and a bite that keep
@@ -89,8 +89,9 @@ These hold for every leaf and every move, in the calls that return.
 - A game starts in round 1, with every ant on the stem. It's over exactly when 30 rounds have been
   played or the stem is bare, so none has more than 60 moves. Until then there's always a move.
 - The move that the computer plays is always allowed, and never drops one of its own ants.
-- If an allowed bite frees cells and drops none of its own ants, `hasty` picks the one that frees
-  the most, with ties broken as above. That it otherwise plays as `easy` does is only tested.
+- Of the cuts that it judges safe, `hasty` picks the one that frees the most cells, with ties broken
+  as above. It's only tested that it judges every cut safe unless one of its own ants would fall,
+  and that with no safe cut it plays as `easy` does.
 - Apart from `undo`, a typed line changes the game only if it's read as a move that's allowed, and
   then plays that move. `try` and `hint` play nothing, no line changes a level, and only `quit`
   quits.
@@ -98,15 +99,17 @@ These hold for every leaf and every move, in the calls that return.
   none, it changes nothing.
 - Whether it was played, taken back or read from a record, a game is just what its remaining moves
   give on its leaf, steals included, and each of those moves was allowed. So no record brings about
-  a position that the rules don't allow. That those are the moves in the file is only tested.
-- A file is only written by the library's calls that write all of it or none, and only under a free
-  name or in place of the kept file. A save that fails doesn't change which file is kept, unless it
-  finds that file changed, and then none is.
-- The library is only asked to replace the kept file if that's missing, or holds the bytes that the
-  game remembers as its own. That those are what it last read or wrote there is only tested.
+  a position that the rules don't allow. Reading the right leaf, level and moves from the file is
+  only tested.
+- A save writes all of a file or none of it, and only under a free name or in place of the kept file.
+- A save that fails leaves the same file kept, unless it reports that file as changed, and then none
+  is kept. That a changed file does get reported is only tested.
+- The game looks at the kept file before replacing it, and goes ahead only if it's missing or holds
+  what the game remembers. That it remembers just what it last read or wrote there is only tested.
 - You never move for Black. Unless you're watching, the computer takes Red's turn only while both
   your ants are away.
-- Growing a leaf, answering a line and playing the computer's turn never loop forever.
+- Growing a leaf, playing the computer's turn and answering any line but `save` always finish. A save
+  may wait for as long as another game is saving to the same file.
 - The program never panics. That leaves out running out of memory, or of stack in the computer's
   search, which is four turns deep at most.
 
@@ -117,8 +120,9 @@ These hold for every leaf and every move, in the calls that return.
   anything is put into words or drawn. They don't say that `main` goes on asking until the game
   ends, or what it saves and when.
 - Apart from `hasty`'s cuts, a computer that always rested would satisfy them.
-- The library looks at the kept file once more just before it replaces it. Two games take turns at
-  that, but a change that another program makes in that instant can still be lost.
+- They trust Stet's file library to write a file whole, and to check the kept file once more just
+  before replacing it. A change that another program makes in the instant after that check can
+  still be lost. Two copies of this game take turns, so they can't do that to each other.
 
 ## What's only tested
 - All that's printed. In random games, the drawn leaf is read back at every turn and compared with
