@@ -52,3 +52,44 @@ Two small bugs, both in how `save` takes a name. None was found in the rules or 
 - 300 races between two games on one file, in which just one kept it and the other said so, and 300
   kills around a save, which all left a whole record.
 - File permissions and color weren't tried.
+
+## 2027-01-07, at 2eed40f
+A second look, where the first didn't go. It found no new bug. The code hasn't changed, so the two
+above are still open.
+
+### Gaps for the owner to decide
+- **A move that ends the game can't be taken back, and `try` doesn't warn of it.** Run
+  `--seed 2 --watch hasty --save w`, remove the last line of `w`, and resume it. `try q e4 right`
+  tells of the piece, but not that it bares the stem in round 27. Playing it loses the game and
+  exits. A finished game has no prompt when it's resumed, so the only way back is to edit the
+  record, if one was kept.
+- **A hard link counts as the kept file only until the next write.** After `--seed 1 --save g` and
+  `ln g h`, resume `g` and type `save h`, `rest` and `save g`. The last says that `g` is already
+  there, and `g` stays at three lines while `h` has five. NOTES.md says that a link counts as the
+  kept file, and doesn't say which kind.
+- **A typed name isn't read as a shell would read it.** `save "my game"` makes a file with the
+  quotes in its name, and `save ~/x.sail` says only that it couldn't save.
+- **One ant can shut the computer out until dusk,** which is the standoff that NOTES.md allows. In
+  `--seed 273 --level easy --watch hard`, Quill stands on f4, the last way off the stem. Black rests
+  from round 24 on, while 18–18 becomes 25–18 to Red, and never bites e4-f4, which holds all of the
+  leaf that's left. From that position, `normal` and `hard` don't bite either.
+
+### What was tried
+- 480 whole games, at every level, against a new model of the rules and their messages. Red followed
+  hints, trailed Black's ants, stripped the stem or took what it could. All that was told of each
+  turn agreed, as did 2,919 hints, each sail's shape and caption in the parade, and the verdicts,
+  with 231 bare stems and 11 draws among them. So did 77,612 `try` lines, though of a refusal only
+  that it was one. No hint or answer to a move took over 0.3 seconds.
+- The endings of those games. In the last eight turns, the computer passed up a win on the spot only
+  where that would drop its own ant. Against a full search of the last four turns, 236 of 237 hints
+  and `hard` moves kept the best result. The other gave up a draw, by `y f1 down` in round 29 of
+  `--seed 179 --level hard --watch hard`.
+- Color on a terminal, in 30 watched games, whose text matched the plain ones, and under ten
+  settings of `TERM`, `NO_COLOR` and the like. An empty `NO_COLOR` leaves color on, as is customary.
+- Ctrl-C, Ctrl-D, a hangup and a suspension at the prompt. Each left the kept file up to date.
+- Files and folders that can't be read or written, from the start or for a while, and strict umasks.
+  Modes were kept, each failure was reported, and saving caught up once it could.
+- A byte-order mark before a blank line, Unicode spaces, a record cut short or given twice, a 200 MB
+  file that isn't a record, names of up to 256 bytes, the game's output added to its own record,
+  closed and full streams, and odd options.
+- The 8 cases of the earlier ticket, on keeping a game, which still match.
