@@ -1,17 +1,12 @@
 # Notes
 
-## Open questions about the spec
-- **May `hasty` drop its own ant?** Its ticket has it free the most cells, "whoever gets them, and
-  even if nobody does", but the spec says that the computer never drops its own ant when it has a
-  harmless move (rule 4). Here the spec wins: `hasty` passes over any cut that would drop one of its
-  own ants, and takes the largest of the others, or else plays what `easy` would.
-
 ## Rules that must always hold
 1. Every cell is attached, carried home or dropped, and is never counted twice.
 2. A piece comes free exactly when it loses its last connection to the stem.
 3. A freed piece goes to the ants standing on it if they can carry it, whoever bit it free.
    Otherwise it drops, and they drop with it. No ant carries more than four cells.
-4. The computer never drops its own ant when it has a harmless move.
+4. The computer never drops its own ant when it has a harmless move. That goes for `hasty` too, even
+   where such a cut would free the most cells.
 5. No ant stands on thin air or on another ant, and a move that's refused costs nothing.
 6. The same seed and the same moves give the same game, and every game ends.
 7. The drawn leaf shows the game's own cells, edges and ants whenever the player is asked to move.
