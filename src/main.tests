@@ -4,6 +4,7 @@ import server/scenarios {
   read_file, run_command, start_command, write_file,
 }
 import sim
+import system
 import ./helpers
 import ./record
 
@@ -748,5 +749,17 @@ test "hasty comes first where the levels are listed" with scenarios {
   with_game(() => {
     expect run_command("--help").stdout.count("one of hasty, easy, normal, hard") == 2
     expect run_command("--level best").stderr.contains("one of hasty, easy, normal, hard")
+  })
+}
+
+const bad_name = "That name isn't valid UTF-8. Choose another name."
+
+test "a name that's typed in Latin-1 is refused, and the same file is still kept" with scenarios {
+  with_game(() => {
+    name = system.decode_file_name(concat(["caf", [0xe9]]))
+    write_file(name, one_round)
+    run = run_command("--resume {name}", input: concat(["save caf", [0xe9], "\np right\n"]))
+    expect run.stdout.contains("{prompt}\n{bad_name}\n{prompt}\n")
+    expect read_file(name) == two_rounds and read_file("caf\u{fffd}") is none
   })
 }
