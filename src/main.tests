@@ -763,3 +763,43 @@ test "a name that's typed in Latin-1 is refused, and the same file is still kept
     expect read_file(name) == two_rounds and read_file("caf\u{fffd}") is none
   })
 }
+
+// Every file on the disk, by its name as `system.decode_file_name` spells it.
+fn all_files() -> Map<Text, Text> {
+  var found = Map<Text, Text>()
+  main_host().edit_disk(disk => {
+    for name, contents in disk.files { found[name] = contents.utf8_lossy() }
+  })
+
+  found
+}
+
+// Characters of each length, among them the ones that stand in for bad bytes, and parts of some.
+const name_pieces: List<List<u8>> = [
+  concat(["e"]),
+  concat(["é"]),
+  concat(["\u{fffd}"]),
+  concat(["🐜"]),
+  concat(["\u{10fee9}"]),
+  [0xc3],
+  [0xa9],
+  [0xff],
+  [0xc0, 0xaf],
+  [0xed, 0xa0, 0x80],
+]
+
+test "a save goes to a file with just the bytes of the typed name, or to none" with scenarios {
+  with_game(() => {
+    typed = concat([each(name_pieces), each(name_pieces)])
+    write_file("kept", one_round)
+    run = run_command("--resume kept", input: concat(["save ", typed, "\nundo\n"]))
+    if typed.utf8() is some(name) {
+      expect run.stdout.lines().has("Saved to {name}.")
+      expect all_files()
+        == Map.of_pairs([("kept", one_round), (system.decode_file_name(typed), easy_heading)])
+    } else {
+      expect run.stdout.lines().has(bad_name)
+      expect all_files() == Map.of_pairs([("kept", easy_heading)])
+    }
+  })
+}
