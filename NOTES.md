@@ -17,6 +17,8 @@
 10. Saving never harms another file, and never leaves a record half written, even if the write fails
     or the program is killed.
 11. A change that something else has made to the kept file since the last save isn't overwritten.
+12. When the game says `Saved to NAME.`, the file that the player named holds the whole game and is
+    the kept one, and no other file has been harmed.
 
 ## Other rules
 - Rivals who ride one piece lift it together, and share it evenly.

@@ -38,6 +38,8 @@ another name. It won't replace any other file, and if a write fails, it says so 
 If something else changes the kept file, the game leaves it alone, says once that it's no longer
 kept, and goes on. Save to a new name to keep the game again.
 
+A name that's typed after `save` has to be valid UTF-8, though one on the command line needn't be.
+
     tmp/main --save monday.sail                    # keep it from the start, with --watch too
     tmp/main --resume monday.sail                  # play on, and keep that file up to date
     tmp/main --resume monday.sail --save try.sail  # play on, and leave monday.sail as it is

@@ -46,9 +46,12 @@ fn print_lines(lines: [Text]) {
 // Carries out a `save` line, and returns its answer. The player may name any file.
 fn save(edit saves: Keeper, name: Str, sitting: Session) -> Text {
   if name.is_empty() { return "Say where, as in `save monday.sail`." }
-  saves.save(File { name, path: system.any_path(name) }, sitting) catch e { return e.message() }
+  saves.save(File { name, path: path_of(name) }, sitting) catch e { return e.message() }
   "Saved to {name}."
 }
+
+// A Path spells stray bytes with some rare characters, so a name that really has those is escaped.
+fn path_of(name: Str) -> Path { system.any_path(system.decode_file_name(name)) }
 
 fn keep_up(edit saves: Keeper, sitting: Session) {
   saves.update(sitting) catch e { Console.print(e.message()) }
@@ -61,11 +64,12 @@ fn play(edit sitting: Session, edit saves: Keeper) {
     if sitting.awaits_player() {
       keep_up(edit saves, sitting)
       Console.print("Your move, such as `p f3 up`, or `hint` or `help`:")
-      line = input.read_line()?.utf8_lossy() else break
-      if command.name_to_save(line) is some(name) {
-        Console.print(save(edit saves, name, sitting))
-      } else {
-        print_lines(sitting.answer(line))
+      typed = input.read_line() else break
+      line = typed.utf8_lossy()
+      match command.name_to_save(line) {
+        none => print_lines(sitting.answer(line))
+        some(name) if typed.utf8() is not none => Console.print(save(edit saves, name, sitting))
+        else => Console.print("That name isn't valid UTF-8. Choose another name.")
       }
     } else {
       print_lines(sitting.play_computer())
