@@ -5,6 +5,7 @@ import server/scenarios {
 }
 import sim
 import system
+import tasks
 import ./helpers
 import ./record
 
@@ -801,5 +802,17 @@ test "a save goes to a file with just the bytes of the typed name, or to none" w
       expect run.stdout.lines().has(bad_name)
       expect all_files() == Map.of_pairs([("kept", easy_heading)])
     }
+  })
+}
+
+test "a watched game that's interrupted has kept the rounds that were shown" with scenarios {
+  with_game(() => {
+    process = start_command("--seed 1 --level easy --watch easy --save w", has_terminal: true)
+    while not process.stdout().contains(" hoists ") { _ = tasks.sleep(1ms) }
+    process.signal(:int)
+    expect process.wait_for_exit(1s) != 0
+    expect read_file("w") is some(saved)
+      and saved.starts_with(easy_heading)
+      and saved != easy_heading
   })
 }
