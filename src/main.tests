@@ -816,3 +816,52 @@ test "a watched game that's interrupted has kept the rounds that were shown" wit
       and saved != easy_heading
   })
 }
+
+// An easy game's record, with the first few turns of `whole_game`.
+fn record_of_turns(turns: Size) -> Text {
+  moves = whole_game.replace(", ", "\n").lines()[..turns].map(line => "{line}\n")
+  "Cut Your Own Sail\nleaf 3\nlevel easy\n{moves.join("")}"
+}
+
+// All that someone may have seen of a watched game that began at one record and has reached
+// another.
+fn seen_at_most(start: Str, saved: Str) -> Text {
+  var sitting = record.read(start, :easy)
+  var lines = [sitting.title()] + sitting.board()
+  while record.write(sitting) != saved {
+    expect not sitting.is_over()
+    lines.append(sitting.play_computer())
+  }
+
+  lines.append(if sitting.is_over() { sitting.closing() } else { sitting.play_computer() })
+  "{lines.join("\n")}\n"
+}
+
+test "wherever a watched game is killed, its file lacks at most the last turn that was shown"
+    with scenarios {
+  set_time_limit(120s)  // The computer is slow in a test build.
+  with_game(() => {
+    (options, start) = each(
+      ("--seed 3 --level easy --save a", record_of_turns(0)),
+      ("--resume a", record_of_turns(56)),
+    )
+    if options == "--resume a" { write_file("a", start) }
+    operation = each(1..=120)
+    (run, killed) = sim.pause_at_file_operation(
+      operation,
+      1s,
+      () => run_command("NO_COLOR=1 {options} --watch easy", has_terminal: true),
+      caller => sim.kill(caller),
+    )
+
+    // So the resumed game is killed at every operation, up to its end.
+    if options == "--resume a" and operation == 120 { expect killed is none }
+
+    shown = run.stdout.replace("\r\n", "\n")
+    if read_file("a") is some(saved) {
+      expect seen_at_most(start, saved).starts_with(shown)
+    } else {
+      expect shown == ""
+    }
+  })
+}
