@@ -19,6 +19,8 @@
 11. A change that something else has made to the kept file since the last save isn't overwritten.
 12. When the game says `Saved to NAME.`, the file that the player named holds the whole game and is
     the kept one, and no other file has been harmed.
+13. However a watched game is stopped, a kept file that can be written holds every turn that was
+    shown, except perhaps the last.
 
 ## Other rules
 - Rivals who ride one piece lift it together, and share it evenly.
@@ -50,12 +52,12 @@
   it's resumed, and one that has gone missing is made again.
 - The kept file has been changed if its bytes aren't those that this game last read or wrote there,
   even if they spell the same game, or if a folder or a pipe has taken its place. That's looked for
-  before each prompt and before the closing, even if there's nothing new to save.
+  before each prompt, after each turn of a watched game and before the closing, even if there's
+  nothing new to save.
 - If a `save` to the kept file is the first to find it changed, its whole answer is that the file is
   no longer kept. A `save` to another name says nothing of the old file.
 - A kept file that can't be read or written is still kept. It's tried, and reported, before each
-  prompt and before the closing.
+  prompt and before the closing. A watched game also tries it after each turn, and says nothing then.
 - If a write fails and the file can't be read back either, the game later accepts both the old
   record and the new one as its own.
-- A watched game has no prompts, so it's saved only at its start and its end.
 - `--help` shows the help, even beside `--replay`.

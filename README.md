@@ -36,7 +36,8 @@ row, and then the side: up, right, down, left. Otherwise it plays just what `eas
 `save monday.sail` writes the game's record, and keeps that file up to date until you save to
 another name. It won't replace any other file, and if a write fails, it says so and play goes on.
 If something else changes the kept file, the game leaves it alone, says once that it's no longer
-kept, and goes on. Save to a new name to keep the game again.
+kept, and goes on. Save to a new name to keep the game again. A watched game is saved after each
+turn, so you can stop it at any time and resume it.
 
 A name that's typed after `save` has to be valid UTF-8, though one on the command line needn't be.
 

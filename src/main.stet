@@ -57,6 +57,13 @@ fn keep_up(edit saves: Keeper, sitting: Session) {
   saves.update(sitting) catch e { Console.print(e.message()) }
 }
 
+// A write that fails between turns isn't reported, since the next turn or the closing tries again.
+fn keep_up_quietly(edit saves: Keeper, sitting: Session) {
+  saves.update(sitting) catch e {
+    if e is :changed(_) { Console.print(e.message()) }
+  }
+}
+
 fn play(edit sitting: Session, edit saves: Keeper) {
   var input = io.stdin()
   if not sitting.is_over() { print_lines(sitting.board()) }
@@ -73,6 +80,7 @@ fn play(edit sitting: Session, edit saves: Keeper) {
       }
     } else {
       print_lines(sitting.play_computer())
+      if sitting.is_watched() { keep_up_quietly(edit saves, sitting) }
     }
   }
 

@@ -865,3 +865,55 @@ test "wherever a watched game is killed, its file lacks at most the last turn th
     }
   })
 }
+
+test "a watched game tells of a full disk only if it's still full at the closing" with scenarios {
+  with_game(() => {
+    start = record_of_turns(50)
+    write_file("a", start)
+    usual = run_command("--resume a --watch easy")
+    whole = read_file("a") else panic("it's gone")
+
+    write_file("a", start)
+    main_host().edit_disk(disk => { disk.free_bytes = 0 })
+    ending = "{closing(record.read(whole))}\n"
+    expect run_command("--resume a --watch easy").stdout
+      == "{usual.stdout.trim_suffix(ending)}Couldn't save to a.\n{ending}"
+    expect read_file("a") == start
+
+    // By this operation a few turns have failed to be saved, and there are a few to come.
+    (run, freed) = sim.pause_at_file_operation(
+      60,
+      1s,
+      () => run_command("--resume a --watch easy"),
+      _ => main_host().edit_disk(disk => { disk.free_bytes = 1_000_000 }),
+    )
+    expect freed is not none and run == usual and read_file("a") == whole
+  })
+}
+
+test "a watched game tells of a changed file once, when it finds it, and plays on" with scenarios {
+  with_game(() => {
+    options = "--seed 3 --level easy --watch easy"
+    usual = run_command(options).stdout
+    process = start_command("{options} --save a")
+    while (read_file("a")?.lines().size else 0) < 3 + 2 { _ = tasks.sleep(1ms) }
+    write_file("a", "eggs\n")
+    expect process.wait_for_exit(1s) == 0 and read_file("a") == "eggs\n"
+
+    third_turn = "Pip walks to c3 and cuts c3-c2.\n"
+    expect process.stdout() == usual.replace(third_turn, "{third_turn}{let_go}\n")
+  })
+}
+
+test "a played game is saved before a prompt, and not after each of the computer's turns"
+    with scenarios {
+  with_game(() => {
+    moves =
+      "p d2 right, y e6 up, q c3 up, y e6 right, p d2 down, y c6 up, p c2 down, y d6 up, q c6 up"
+    write_file("a", "Cut Your Own Sail\nleaf 122\nlevel easy\n{moves.replace(", ", "\n")}\n")
+    writes = scenarios.count_writes_containing("leaf 122")
+    _ = run_command("--resume a")
+    expect read_file("a")?.lines().size == 3 + 9 + 3  // Red's turn passed by itself.
+    expect scenarios.count_writes_containing("leaf 122") == writes + 1
+  })
+}

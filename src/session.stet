@@ -46,6 +46,8 @@ pub fn Session.moves(self) -> List<Move> { @past.map(turn => turn.move) }
 
 pub fn Session.is_over(self) -> Bool { @has_quit or @story.game.is_over() }
 
+pub fn Session.is_watched(self) -> Bool { @stand_in is not none }
+
 pub fn Session.awaits_player(self) -> Bool { @stand_in is none and is_red_to_move(@story.game) }
 
 // Red's turn passes by itself while both its ants are away.
@@ -107,7 +109,7 @@ pub fn Session.play_computer(edit self) -> List<Text> {
   var lines = @play(move) catch _ { panic("the computer's move is allowed") }
   prove before.after(move) returns _
 
-  if @stand_in is not none {
+  if @is_watched() {
     lines.append(board_for_watcher(before, @story.game))
   } else if @awaits_player() and not @is_over() {
     lines.append(@board())
