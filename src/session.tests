@@ -1,7 +1,9 @@
 import random
 import ./ants
 import ./game { rounds, strength, turns_to_carry_home, turns_to_climb_back }
+import ./grid
 import ./helpers { four_cells, played, random_leaf, random_move }
+import ./leaf { Leaf }
 
 fn sitting_at(game: Game) -> Session { Session { seed: 0, story: Story(game), level: :easy } }
 
@@ -76,6 +78,16 @@ test "a refused move is explained, whether it's played or only tried" {
   expect sitting.answer(each("", "try ") + line) == [explanation]
 }
 
+// What a preview has to say of a move that was told in these lines, and led to this session.
+fn true_preview(told: [Text], after: Session) -> List<Text> {
+  var lines = told.map(line => "  {line}")
+  if after.is_over() and after.closing().last() is some(outcome) {
+    lines.push("  That ends the game. {outcome}")
+  }
+
+  lines
+}
+
 test "all game long, the player is shown the leaf as it is, and `try` tells the truth" (seed: u32) {
   set_time_limit(120s)  // The computer is slow in a test build.
   var rng = random.new(seed), sitting = sitting_at(Game(random_leaf(seed, true)))
@@ -94,8 +106,48 @@ test "all game long, the player is shown the leaf as it is, and `try` tells the 
     chosen = random_move(game, edit rng)
     foretold = sitting.answer("try {command.spell(chosen)}")
     shown = sitting.answer(command.spell(chosen))
-    expect foretold[1..] == shown.map(line => "  {line}")
+    expect foretold[1..] == true_preview(shown, sitting)
     expect sitting.story.game == game.after(chosen)
+  }
+}
+
+// So little of a leaf that one move can often strip the stem.
+fn scrap_of_leaf(seed: u32) -> Leaf {
+  var rng = random.new(seed), edges = random_leaf(seed, false).edges
+  for square in 0..grid.square_count {
+    for side in [grid.Side.right, :down] {
+      shared = grid.border(square, side) else continue
+      if not (grid.is_stem(square) and grid.is_stem(shared.neighbor)) and rng.chance(0.75) {
+        edges[shared.edge] = 0
+      }
+    }
+  }
+
+  Leaf(edges)
+}
+
+test "`try` and `hint` foretell the end of a game just when playing the move brings it" (
+  seed: u32,
+) {
+  set_time_limit(120s)  // The computer is slow in a test build.
+  var rng = random.new(seed), sitting = sitting_at(Game(scrap_of_leaf(seed)))
+  while not sitting.is_over() {
+    game = sitting.story.game
+    if sitting.awaits_player() {
+      for chosen in game.moves() {
+        var trial = sitting_at(game)
+        foretold = trial.answer("try {command.spell(chosen)}")
+        told = trial.answer(command.spell(chosen))
+        expect foretold[1..] == true_preview(told, trial)
+      }
+
+      var advised = copy sitting
+      hint = advised.answer("hint")
+      told = advised.answer(hint[0].split('`').get(1) else panic("no move"))
+      expect hint[1..] == true_preview(told, advised)
+    }
+
+    _ = sitting.play(random_move(game, edit rng))
   }
 }
 
