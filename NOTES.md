@@ -21,6 +21,8 @@
     the kept one, and no other file has been harmed.
 13. However a watched game is stopped, a kept file that can be written holds every turn that was
     shown, except perhaps the last.
+14. `try` and `hint` say that a move ends the game exactly when playing it would, and give the true
+    result.
 
 ## Other rules
 - Rivals who ride one piece lift it together, and share it evenly.

@@ -23,7 +23,8 @@ and bite through the edges between its cells. Whoever carries more cells home by
 
 Type a move on each line. `p f3 up` walks Pip to f3 and bites that square's upper side, `q b3` only
 walks Quill, `q up` bites where she stands, and `rest` passes. `try p f3 up` shows what a move would
-do. There are also `hint`, `look`, `help` and `quit`.
+do. There are also `hint`, `look`, `help` and `quit`. If the move that `try` or `hint` shows would
+itself end the game, it says so, and gives the result. It doesn't look ahead to Black's reply.
 
 For a first game, try `--level hasty`, which can't resist cutting something loose. If it can set a
 piece free without dropping one of its own ants, it frees the most cells that it can, whoever gets
@@ -32,7 +33,9 @@ then Pip before Quill or Yara before Zed, then the square that she bites from, b
 row, and then the side: up, right, down, left. Otherwise it plays just what `easy` would.
 
 ## Keeping a game
-`undo` takes back your last move and every turn since, and can be repeated back to round 1.
+`undo` takes back your last move and every turn since, and can be repeated back to round 1. It isn't
+offered once the game is over.
+
 `save monday.sail` writes the game's record, and keeps that file up to date until you save to
 another name. It won't replace any other file, and if a write fails, it says so and play goes on.
 If something else changes the kept file, the game leaves it alone, says once that it's no longer

@@ -215,7 +215,9 @@ fn Session.undo(edit self) -> List<Text> {
 
 fn Session.preview(self, move: Move) -> List<Text> {
   var trial = copy @story
-  trial.play(move).map(line => "  {line}")
+  var lines = trial.play(move)
+  if trial.game.is_over() { lines.push("That ends the game. {verdict(trial.game)}") }
+  lines.map(line => "  {line}")
 }
 
 pub fn Session.closing(self) -> List<Text> {
