@@ -1015,3 +1015,55 @@ test "`try` says that a move draws the game" with scenarios {
     process.signal(:kill)
   })
 }
+
+test "a name in quotes is the same file as on the command line" with scenarios {
+  with_game(() => {
+    run = run_command("--seed 1 --level easy", input: "save \"my game\"\np e3 up\nsave 'my game'\n")
+    expect run.stdout.count("\nSaved to my game.\n") == 2
+    expect all_files() == Map.of_pairs([("my game", one_round)])
+    expect run_command("--resume \"my game\"").stdout.contains(board(after(1, first_round)))
+  })
+}
+
+test "any other quote or ~ is part of the name" with scenarios {
+  with_game(() => {
+    write_file("list.txt", "milk\n")
+    process = start_command("--seed 1 --level easy")
+    expect reply(process, "save \"\"") == "Say where, as in `save monday.sail`."
+    expect reply(process, "save \"list.txt\"") == "list.txt is already there. Choose another name."
+    for name in ["pip's", "\"odd", "~old", "café", "caf\u{fffd}"] {
+      expect reply(process, "save {name}") == "Saved to {name}." and read_file(name) == easy_heading
+    }
+
+    expect read_file("list.txt") == "milk\n"
+    process.signal(:kill)
+  })
+}
+
+test "a name that begins with ~/ is in the home folder" with scenarios {
+  with_game(() => {
+    write_file("/home/pip/list.txt", "eggs\n")
+    process = start_command("HOME=/home/pip --seed 1 --level easy")
+    expect reply(process, "save ~/x.sail") == "Saved to ~/x.sail."
+    expect reply(process, "save ~/list.txt") == "~/list.txt is already there. Choose another name."
+    _ = reply(process, "p e3 up")
+    expect read_file("/home/pip/x.sail") == one_round
+
+    write_file("/home/pip/x.sail", "")
+    expect reply(process, "rest")
+      .ends_with("\n~/x.sail was changed by something else, so it's no longer kept.")
+    process.signal(:kill)
+  })
+}
+
+test "with no home folder, a name that begins with ~/ can't be saved to" with scenarios {
+  with_game(() => {
+    write_file("~/list.txt", "eggs\n")
+    run = run_command(
+      "{each("", "HOME=")} --seed 1 --level easy --save a",
+      input: "save ~/x.sail\np e3 up\n",
+    )
+    expect run.stdout.contains("{prompt}\nCouldn't save to ~/x.sail.\n{prompt}\n")
+    expect all_files() == Map.of_pairs([("~/list.txt", "eggs\n"), ("a", one_round)])
+  })
+}
