@@ -3,6 +3,7 @@ import server/scenarios {
   CommandResult, HostProcess, becomes_true, check_all_or_nothing, check_concurrent, main_host,
   read_file, run_command, start_command, write_file,
 }
+import shlex
 import sim
 import system
 import tasks
@@ -1065,5 +1066,38 @@ test "with no home folder, a name that begins with ~/ can't be saved to" with sc
     )
     expect run.stdout.contains("{prompt}\nCouldn't save to ~/x.sail.\n{prompt}\n")
     expect all_files() == Map.of_pairs([("~/list.txt", "eggs\n"), ("a", one_round)])
+  })
+}
+
+// Most of these mean something to a shell.
+const shell_pieces: List<Text> = ["", "a", " ", "\"", "'", "~", "\\", "$HOME", "*"]
+
+test "any name can be put in quotes, and then saves what it would on the command line"
+    with scenarios {
+  with_game(() => {
+    name = "{each(shell_pieces)}{each("", "b")}{each(shell_pieces)}"
+    if name.is_empty() { return }
+    quote = each("\"", "'")
+
+    // The last home folder has a name that isn't UTF-8.
+    (typed_folder, folder): (Str, Text) = each(
+      ("", ""),
+      ("./~/", "~/"),
+      ("~/", "/home/pip/"),
+      ("~/games/", "/home/pip/games/"),
+      ("~/../zed/", "/home/zed/"),
+      ("~/", system.decode_file_name(concat(["/home/zo", [0xeb], "/"]))),
+    )
+    home = if folder.starts_with("/home/zo") { folder } else { "/home/pip" }
+    for list in ["{home}/list.txt", "{folder}list.txt"] { write_file(list, "eggs\n") }
+
+    options = "HOME={home} --seed 1 --level easy"
+    _ = run_command("{options} --save {shlex.join([folder + name])}", input: "p e3 up\n")
+    expected = all_files()
+    expect read_file(folder + name) == one_round
+    scenarios.remove_file(folder + name)
+
+    run = run_command(options, input: "save {quote}{typed_folder}{name}{quote}\np e3 up\n")
+    expect run.stdout.lines().has("Saved to {typed_folder}{name}.") and all_files() == expected
   })
 }
