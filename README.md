@@ -42,7 +42,10 @@ If something else changes the kept file, the game leaves it alone, says once tha
 kept, and goes on. Save to a new name to keep the game again. A watched game is saved after each
 turn, so you can stop it at any time and resume it.
 
-A name that's typed after `save` has to be valid UTF-8, though one on the command line needn't be.
+The name after `save` is the rest of the line. One pair of `"` or `'` around all of it is dropped,
+as in `save "my game"`, and then a leading `~/` stands for the folder in `HOME`. Any other quote or
+`~` is part of the name, and nothing else is expanded: not `~pip/`, `$HOME`, `*` or a backslash. The
+name has to be valid UTF-8, though one on the command line needn't be.
 
     tmp/main --save monday.sail                    # keep it from the start, with --watch too
     tmp/main --resume monday.sail                  # play on, and keep that file up to date

@@ -35,7 +35,16 @@ pub fn parse(line: Str) -> Command {
 pub fn name_to_save(line: Str) -> Str? {
   word = try unicode.words(line).first()
   if word.lower_ascii() != "save" { return none }
-  unicode.trim(unicode.trim(line).trim_prefix(word))
+  unquoted(unicode.trim(unicode.trim(line).trim_prefix(word)))
+}
+
+// Drops one pair of quotes, if they're around the whole name.
+fn unquoted(name: Str) -> Str {
+  for quote in ["\"", "'"] {
+    if name.strip_prefix(quote)?.strip_suffix(quote) is some(inside) { return inside }
+  }
+
+  name
 }
 
 fn parse_order(words: [Str]) -> Order {

@@ -32,6 +32,23 @@ test name_to_save {
   ""                         => none
 }
 
+test "only a matching pair of quotes around the whole name is dropped" {
+  (typed, name) = each(
+    (`" a "`, " a "),
+    (`"'a'"`, "'a'"),
+    (`"a" "b"`, `a" "b`),
+    ("''", ""),
+    (`"""`, `"`),
+    ("'", "'"),
+    (`"`, `"`),
+    (`"a'`, `"a'`),
+    (`a"`, `a"`),
+    (`"a"b`, `"a"b`),
+    (`~/"a"`, `~/"a"`),
+  )
+  expect name_to_save("save {typed} ") == name
+}
+
 test "anything else is a mistake" {
   expect parse(each("f3 up", "try", "rest now", "é", "pi f3")) fails :unknown
   expect parse("q") fails :no_order

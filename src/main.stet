@@ -4,7 +4,7 @@ import system
 import terminal
 import ./command
 import ./computer { Level }
-import ./keeper { File, Keeper }
+import ./keeper { File, Keeper, Trouble }
 import ./paint
 import ./session { Session }
 
@@ -46,12 +46,19 @@ fn print_lines(lines: [Text]) {
 // Carries out a `save` line, and returns its answer. The player may name any file.
 fn save(edit saves: Keeper, name: Str, sitting: Session) -> Text {
   if name.is_empty() { return "Say where, as in `save monday.sail`." }
-  saves.save(File { name, path: path_of(name) }, sitting) catch e { return e.message() }
+  path = path_of(name) else return Trouble.unsaved(name).message()
+  saves.save(File { name, path }, sitting) catch e { return e.message() }
   "Saved to {name}."
 }
 
-// A Path spells stray bytes with some rare characters, so a name that really has those is escaped.
-fn path_of(name: Str) -> Path { system.any_path(system.decode_file_name(name)) }
+// The file that a typed name stands for. It's none if that begins with `~/`, and there's no home.
+fn path_of(name: Str) -> Path? {
+  // A Path spells stray bytes with some rare characters, so a name that has those is escaped.
+  escaped = system.decode_file_name(name)
+  in_home = escaped.strip_prefix("~/") else return system.any_path(escaped)
+  home = try Env.get("HOME")
+  if home == "" { none } else { system.any_path("{home}/{in_home}") }
+}
 
 fn keep_up(edit saves: Keeper, sitting: Session) {
   saves.update(sitting) catch e { Console.print(e.message()) }
