@@ -30,17 +30,17 @@ wait
 grep -q "Couldn't save to pipe." game
 [ -p pipe ]
 
-# Waits for a game's first prompt, runs a command, and then types a rest.
-rest_after() {
+# Waits for a game's first prompt, runs a command, and then types a line, or else a rest.
+type_after() {
   timeout 20 sh -c 'until grep -qs "Your move" prompted; do sleep 0.05; done'
   sh -c "$1"
-  echo rest
+  echo "${2:-rest}"
 }
 
 # A folder or a pipe in place of the kept file is a change like any other.
 for make in mkdir mkfifo; do
   rm -f prompted
-  rest_after "rm $make && $make $make" | timeout 20 "$PROGRAM" --save $make > prompted
+  type_after "rm $make && $make $make" | timeout 20 "$PROGRAM" --save $make > prompted
   [ "$(grep -c "^$make was changed by something else" prompted)" = 1 ]
 done
 [ -d mkdir ]
@@ -49,8 +49,16 @@ done
 # A kept file that has gone missing behind a link is made again.
 ln -s new to-new
 rm prompted
-rest_after 'rm new' | "$PROGRAM" --resume to-new > prompted
+type_after 'rm new' | "$PROGRAM" --resume to-new > prompted
 grep -q '^rest$' new
+
+# So it is by a save to that link, which stays a link.
+cp new before
+rm prompted
+type_after 'rm new' 'save to-new' | "$PROGRAM" --resume to-new > prompted
+grep -q '^Saved to to-new\.$' prompted
+cmp new before
+[ -L to-new ]
 
 # Ten million blank lines are counted, and then a move after the game's end is refused.
 { cat whole; head -c 10000000 /dev/zero | tr '\0' '\n'; echo rest; } > long
