@@ -1,4 +1,5 @@
 // These tests run the real main on a simulated machine.
+import file_details
 import server/scenarios {
   CommandResult, HostProcess, becomes_true, check_all_or_nothing, check_concurrent, main_host,
   read_file, run_command, start_command, write_file,
@@ -1099,5 +1100,63 @@ test "any name can be put in quotes, and then saves what it would on the command
 
     run = run_command(options, input: "save {quote}{typed_folder}{name}{quote}\np e3 up\n")
     expect run.stdout.lines().has("Saved to {typed_folder}{name}.") and all_files() == expected
+  })
+}
+
+// Each link, what it holds, and the file that it leads to in the end, if it can lead to one.
+const links: List<(Text, Text, Text)> = [
+  ("l", "a", "a"),
+  ("to-l", "l", "a"),
+  ("whole-path", "/here/a", "a"),
+  ("games/up", "../a", "a"),
+  ("games/l", "a", "games/a"),
+  ("to-b", "b", "b"),
+  ("to-to-b", "to-b", "b"),
+  ("inside", "a/b", ""),
+  ("nowhere", "gone/a", ""),
+  ("as-folder", "a/", ""),
+]
+
+fn make_links() {
+  var linked = system.FakeDisk.new()
+  with Fs, Disk, FileInfo, FileControl = edit linked {
+    io.make_folders("games")
+    for (link, target, _) in links {
+      file_details.make_symlink(system.any_path(target), system.any_path(link))
+    }
+  }
+
+  main_host().edit_disk(disk => swap(edit disk, edit linked))
+}
+
+test "a save to a link goes ahead just if it leads to the kept file, whichever files are missing"
+    with scenarios {
+  with_game(() => {
+    make_links()
+    write_file("a", one_round)
+    if each(true, false) {
+      for other in ["b", "games/a"] { write_file(other, one_round) }
+    }
+
+    var expected = all_files()
+    process = start_command("--resume {each("a", "l", "games/up")}")
+    _ = reply(process, "look")
+    if each(true, false) { scenarios.remove_file("a") }
+
+    (link, _, file) = each(links)
+    name = each("", "./") + link
+    expect reply(process, "save {name}")
+      == if file == "a" {
+        "Saved to {name}."
+      } else {
+        "{name} is already there. Choose another name."
+      }
+
+    expect all_files() == expected
+
+    _ = reply(process, "undo")
+    expected["a"] = easy_heading
+    expect all_files() == expected
+    process.signal(:kill)
   })
 }
