@@ -49,7 +49,7 @@
 - A record's heading may have extra spaces and a byte-order mark, but its capitals have to match. If
   it stops short, the bad line is the one after the file's last.
 - Another name for the kept file, such as `./monday.sail` or a link, counts as that file, for `save`
-  and for `--save` beside `--resume`.
+  and for `--save` beside `--resume`. A symbolic link does so even while the file is missing.
 - A kept file that's already up to date isn't written. One that was edited by hand is respelled when
   it's resumed, and one that has gone missing is made again.
 - The kept file has been changed if its bytes aren't those that this game last read or wrote there,

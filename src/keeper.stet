@@ -1,5 +1,6 @@
 // Loads and saves a game's record, and keeps one file up to date with it.
 import file_changes
+import file_details
 import io
 import ./computer { Level }
 import ./record
@@ -66,7 +67,8 @@ pub fn Keeper.save(edit self, file: File, sitting: Session) {
   // The only file that it replaces is the kept one, and a failure leaves that one kept, unless
   // something else has changed it.
   claim before overwrite(path, _, _) {
-    old @kept is some(kept) and io.is_same_file(kept.file.path, path) returned true
+    old @kept is some(kept)
+      and (identical(path, kept.file.path) or io.is_same_file(kept.file.path, path) returned true)
   }
 
   claim if fails Trouble.changed(_) {
@@ -77,6 +79,11 @@ pub fn Keeper.save(edit self, file: File, sitting: Session) {
 
   text = record.write(sitting)
   {
+    // `is_same_file` needs a file to look at, so a kept one that's missing is made again first.
+    if edit @kept is some(kept) and is_link_to_missing(file.path, kept.file.path) {
+      overwrite(kept.file.path, edit kept.known, text)
+    }
+
     if not io.exists(file.path) {
       io.save_new(file.path, text)  // This fails if someone takes the name meanwhile.
     } else if edit @kept is some(kept) and io.is_same_file(kept.file.path, file.path) {
@@ -161,3 +168,19 @@ fn recognize(path: Path, edit known: Known) -> file_changes.Snapshot {
 
 // Something other than a plain file is there, such as a pipe or a folder.
 fn is_special(path: Path) -> Bool { io.stat(path) is some(found) and found.kind != :file }
+
+// The first path is a link that leads to just where the second does, and no file is there.
+fn is_link_to_missing(link: Path, missing: Path) -> Bool {
+  if not io.exists(link) or io.stat(link) is not none { return false }
+  (one, other) = (destination(link), destination(missing))
+  is_same_place(one, other) catch io.Error { reason: :not_folder, .. } { false }
+}
+
+fn is_same_place(one: Path, other: Path) -> Bool {
+  io.is_within(one, other) and io.is_within(other, one)
+}
+
+// A link that no save could follow, as into a folder that's gone, stands for itself.
+fn destination(path: Path) -> Path {
+  file_details.resolve_link(path) catch _ { path }
+}

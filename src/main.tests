@@ -1160,3 +1160,23 @@ test "a save to a link goes ahead just if it leads to the kept file, whichever f
     process.signal(:kill)
   })
 }
+
+test "a link to a kept file that can't be made again isn't called taken, though others are"
+    with scenarios {
+  with_game(() => {
+    make_links()
+    write_file("a", one_round)
+    process = start_command("--resume l")
+    _ = reply(process, "look")
+    scenarios.remove_file("a")
+    main_host().edit_disk(disk => { disk.free_bytes = 0 })
+    expect reply(process, "save to-l") == "Couldn't save to to-l.\nCouldn't save to l."
+    expect reply(process, "save to-b")
+      == "to-b is already there. Choose another name.\nCouldn't save to l."
+
+    main_host().edit_disk(disk => { disk.free_bytes = 1_000_000 })
+    expect reply(process, "save l") == "Saved to l."
+    expect all_files() == Map.of_pairs([("a", one_round)])
+    process.signal(:kill)
+  })
+}
