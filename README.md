@@ -111,6 +111,8 @@ These hold for every leaf and every move.
   a position that the rules don't allow. Reading the right leaf, level and moves from the file is
   only tested.
 - A save writes all of a file or none of it, and only under a free name or in place of the kept file.
+- A save succeeds only once it has written the game's record to the file that it was given, or found
+  it there, and that's then the kept file. Finding the file from a typed name is only tested.
 - A save that fails leaves the same file kept, unless it reports that file as changed, and then none
   is kept. That a changed file does get reported is only tested.
 - The game looks at the kept file before replacing it, and goes ahead only if it's missing or holds

@@ -77,6 +77,12 @@ pub fn Keeper.save(edit self, file: File, sitting: Session) {
     identical(@kept?.file, if succeeds { some(file) } else { (old @kept)?.file })
   }
 
+  // It succeeds only once the file that was named has this game's whole record.
+  claim if succeeds {
+    io.save_new(file.path, record.write(sitting)) returned _
+      or overwrite(file.path, _, record.write(sitting)) returned _
+  }
+
   text = record.write(sitting)
   {
     // `is_same_file` needs a file to look at, so a kept one that's missing is made again first.
@@ -135,6 +141,14 @@ fn overwrite(path: Path, edit known: Known, text: Str) {
 
   claim if succeeds {
     known.contents is some(written) and written == text.bytes and known.unconfirmed is none
+  }
+
+  // It succeeds only if it wrote the text, or found it there.
+  claim if succeeds {
+    file_changes.Snapshot.replace_if_unchanged(_, path, text.bytes) returned _
+      or any file_changes.snapshot(read_from) returned found {
+        identical(read_from, path) and found.bytes is some(there) and there == text.bytes
+      }
   }
 
   seen = recognize(path, edit known)
