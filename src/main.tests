@@ -1075,6 +1075,7 @@ const shell_pieces: List<Text> = ["", "a", " ", "\"", "'", "~", "\\", "$HOME", "
 
 test "any name can be put in quotes, and then saves what it would on the command line"
     with scenarios {
+  set_time_limit(120s)  // There are some two thousand combinations.
   with_game(() => {
     name = "{each(shell_pieces)}{each("", "b")}{each(shell_pieces)}"
     if name.is_empty() { return }
