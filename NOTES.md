@@ -59,7 +59,9 @@
 - If a `save` to the kept file is the first to find it changed, its whole answer is that the file is
   no longer kept. A `save` to another name says nothing of the old file.
 - A kept file that can't be read or written is still kept. It's tried, and reported, before each
-  prompt and before the closing. A watched game also tries it after each turn, and says nothing then.
+  prompt and before the closing. A watched game also tries it after each turn, in silence.
 - If a write fails and the file can't be read back either, the game later accepts both the old
   record and the new one as its own.
+- A game that's killed in the middle of a save may leave a hidden file beside the kept one, which
+  the next save to that name removes.
 - `--help` shows the help, even beside `--replay`.

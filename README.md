@@ -39,8 +39,8 @@ offered once the game is over.
 `save monday.sail` writes the game's record, and keeps that file up to date until you save to
 another name. It won't replace any other file, and if a write fails, it says so and play goes on.
 If something else changes the kept file, the game leaves it alone, says once that it's no longer
-kept, and goes on. Save to a new name to keep the game again. A watched game is saved after each
-turn, so you can stop it at any time and resume it.
+kept, and goes on. Save to a new name to keep the game again. A watched game's file is brought up
+to date after each turn, so you can stop it at any time and resume it.
 
 The name after `save` is the rest of the line. One pair of `"` or `'` around all of it is dropped,
 as in `save "my game"`, and then a leading `~/` stands for the folder in `HOME`. Any other quote or
@@ -139,12 +139,17 @@ These hold for every leaf and every move.
 - All that's printed. In random games, the drawn leaf is read back at every turn and compared with
   the game's cells, edges and ants, and each round that's promised with the one in which the ant
   really comes back. The closing map, the parade, the steals, `try` and color are compared with
-  random games too. The other messages have examples.
+  random games too. On random scraps of leaf, `try` and `hint` foretell the end of the game, and its
+  result, for just the moves that bring it. The other messages have examples.
 - That a record reads back as the game that wrote it, in random games with undos, and that a replay
   prints what was watched. Edited and bad records have examples, as does the computer's answering
   the same way after an undo or a resume.
 - That the kept file is up to date, and is whole after a kill, a power cut or a failing disk, which
-  are simulated. Links and pipes are tried on a real disk, in test/keep.sh.
+  are simulated. A watched game is killed at each file operation of its first and last few turns,
+  and its file lacks at most the last turn that was shown.
+- That a typed name leads to the right file, whatever bytes, quotes or `~` it has, and that a link
+  to the kept file is told from other links, even if their files are missing. Links and pipes are
+  also tried on a real disk, in test/keep.sh.
 - That a changed file is reported once and left alone, that the game's own failed write isn't taken
   for a change, and that of two games on one file, neither loses a turn without saying so.
 - Who gets the other odd cells, for every set of riders, every biter and every size up to 17.
