@@ -1,7 +1,8 @@
-import random
 import ./game { Turn }
 import ./growth
-import ./helpers { five_cells, four_cells, move, played, random_move, random_positions }
+import ./helpers {
+  around_stem, five_cells, four_cells, move, nine_cells, played, random_position, random_positions,
+}
 
 fn reply(game: Game, level: Level) -> Game { game.after(choose(game, level)) }
 
@@ -16,16 +17,14 @@ test "it boards a piece that Red is about to carry off, and takes a share" {
 }
 
 test "it bites an overloaded team down" {
-  nine_cells = "a3 down, b3 down, c3 down, c3 right, c2 right"
   game = played(nine_cells, "pip d2, yara e4, pip b1, yara e2, quill d3, rest, quill c1")
   next = reply(game, each(Level.normal, :hard))
   expect next.place(:pip) is :fallen(_) and next.place(:quill) is :fallen(_)
 }
 
 test "it won't drop its own ant, even to win on the spot" {
-  around = ["a4", "b4", "c4", "d4"].map(name => "{name} up, {name} down").join(",")
   game = played(
-    "{around}, e4 up, e4 down, f3 up, f3 left, f3 right",
+    "{around_stem}, f3 up, f3 left, f3 right",
     "pip h4, yara e4, rest, yara f3 down, rest, zed e4, rest, zed g4, rest, zed f4, rest",
   )
 
@@ -41,8 +40,7 @@ test "in any position, no piece drops with its own ant aboard" (
   level: Level,
 ) {
   set_time_limit(120s)  // The hard level is slow in a test build.
-  var rng = random.new(seed), game = Game(growth.grow(seed))
-  while game.turn < turns and not game.is_over() { _ = game.play(random_move(game, edit rng)) }
+  var game = random_position(seed, turns)
   if game.is_over() { return }
   mover = game.mover()
   freed = game.play(choose(game, level))

@@ -1,6 +1,8 @@
 import random
 import ./growth
-import ./helpers { move, played, random_move, five_cells, four_cells, square }
+import ./helpers {
+  around_stem, five_cells, four_cells, move, played, random_move, random_position, square,
+}
 
 fn Game.tally(self) -> (Int, Int, Int) { (@score(:red), @score(:black), @dropped_count()) }
 
@@ -120,14 +122,12 @@ test "the game ends at dusk" {
 }
 
 test "the game ends when the stem is bare" {
-  around = ["a4", "b4", "c4", "d4", "e4"].map(name => "{name} up, {name} down").join(",")
-  game = played(around, "pip e4 right")
+  game = played(around_stem, "pip e4 right")
   expect game.is_over() and game.tally() == (0, 0, 79)
 }
 
 test "the listed moves are just those that aren't refused" (seed: u32, turns: Turn) {
-  var rng = random.new(seed), game = Game(growth.grow(seed))
-  while game.turn < turns and not game.is_over() { _ = game.play(random_move(game, edit rng)) }
+  game = random_position(seed, turns)
   listed = game.moves()
   expect listed.has(:rest) == (game.refusal(:rest) is none)
   for ant in Ant.all {

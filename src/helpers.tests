@@ -1,7 +1,7 @@
 // Lets tests name squares and edges as a player would.
 import random
 import ./ants { Ant }
-import ./game { Action, Game, Move }
+import ./game { Action, Game, Move, Turn }
 import ./grid { Edge, Side, Square, border, edge_count, square_named }
 import ./growth
 import ./leaf { Edges, Leaf }
@@ -64,6 +64,13 @@ pub fn random_leaf(seed: u32, is_ragged: Bool) -> Leaf {
   Leaf(edges)
 }
 
+// A grown leaf after that many random moves, or fewer if they end the game.
+pub fn random_position(seed: u32, turns: Turn) -> Game {
+  var rng = random.new(seed), game = Game(growth.grow(seed))
+  while game.turn < turns and not game.is_over() { _ = game.play(random_move(game, edit rng)) }
+  game
+}
+
 // Every position of one game of random moves.
 pub fn random_positions(seed: u32, is_ragged: Bool) -> List<Game> {
   var rng = random.new(seed), game = Game(random_leaf(seed, is_ragged))
@@ -81,3 +88,10 @@ pub const four_cells = "b1 left, b2 left, b2 down, c2 down, c2 right"
 
 // And these leave a1 on that piece too, which is a cell too many for one ant.
 pub const five_cells = "a1 down, b2 left, b2 down, c2 down, c2 right"
+
+// These leave the nine cells from a1 to c3 hanging there, which is a cell too many for two ants.
+pub const nine_cells = "a3 down, b3 down, c3 down, c3 right, c2 right"
+
+// These run along both sides of the stem, and leave the whole leaf hanging by the right side of e4.
+pub const around_stem =
+  "a4 up, a4 down, b4 up, b4 down, c4 up, c4 down, d4 up, d4 down, e4 up, e4 down"

@@ -1,5 +1,4 @@
 import random
-import ./growth
 import ./helpers { five_cells, move, played, random_leaf, random_move }
 
 test "a shared piece goes home as two sails" {
@@ -48,19 +47,18 @@ test "a team with no sail walks home with nothing" {
   expect draw(Story(played("", ""))).last() == "Black walks home with nothing."
 }
 
-test "the parade shows each carried cell once, and fits a terminal" (seed: u32) {
-  var rng = random.new(seed), story = Story(Game(growth.grow(seed)))
-  while not story.game.is_over() { _ = story.play(random_move(story.game, edit rng)) }
-  lines = draw(story)
-  expect lines.sum(line => line.count("▓"))
-    == 2 * (story.game.score(:red) + story.game.score(:black))
-  expect lines.all(line => line.char_count() < 80)
-}
-
 fn random_story(seed: u32, is_ragged: Bool) -> Story {
   var rng = random.new(seed), story = Story(Game(random_leaf(seed, is_ragged)))
   while not story.game.is_over() { _ = story.play(random_move(story.game, edit rng)) }
   story
+}
+
+test "the parade shows each carried cell once, and fits a terminal" (seed: u32) {
+  story = random_story(seed, false)
+  lines = draw(story)
+  expect lines.sum(line => line.count("▓"))
+    == 2 * (story.game.score(:red) + story.game.score(:black))
+  expect lines.all(line => line.char_count() < 80)
 }
 
 test "the closing map gives the fate of every cell" (seed: u32, is_ragged: Bool) {

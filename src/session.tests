@@ -2,7 +2,7 @@ import random
 import ./ants
 import ./game { rounds, strength, turns_to_carry_home, turns_to_climb_back }
 import ./grid
-import ./helpers { four_cells, played, random_leaf, random_move }
+import ./helpers { around_stem, four_cells, played, random_leaf, random_move }
 import ./leaf { Leaf }
 
 fn sitting_at(game: Game) -> Session { Session { seed: 0, story: Story(game), level: :easy } }
@@ -189,13 +189,11 @@ test "the verdict names the team that carried more" {
     == "Dusk falls, and Red wins by 4 cells."
   expect verdict(played(four_cells, "rest, yara d2, rest, yara c1 right{dusk}"))
     == "Dusk falls, and Black wins by 4 cells."
-  around = ["a4", "b4", "c4", "d4", "e4"].map(name => "{name} up, {name} down").join(",")
-  expect verdict(played(around, "pip e4 right")) == "The stem is bare, and it's a draw."
+  expect verdict(played(around_stem, "pip e4 right")) == "The stem is bare, and it's a draw."
 }
 
 test "a stem that's stripped on the very last turn is bare, and the closing lines say so" {
-  around = ["a4", "b4", "c4", "d4", "e4"].map(name => "{name} up, {name} down").join(",")
-  game = played(around, "pip f4" + ", rest".repeat(58) + ", yara e4 right")
+  game = played(around_stem, "pip f4" + ", rest".repeat(58) + ", yara e4 right")
   expect sitting_at(game).closing().last_items(2)
     == ["Red 0, Black 0.  79 dropped, 0 still attached.", "The stem is bare, and it's a draw."]
 }

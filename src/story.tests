@@ -1,6 +1,6 @@
 import random
 import ./growth
-import ./helpers { five_cells, four_cells, move, played, random_leaf, random_move }
+import ./helpers { five_cells, four_cells, move, nine_cells, played, random_leaf, random_move }
 
 // What's told of the last of these moves.
 fn told(game: Game, moves: Str) -> List<Text> {
@@ -36,7 +36,6 @@ test "every rider is named" {
   expect told(three_aboard, "quill c1 right")[1]
     == "  A piece of 5 cells is torn into sails: 2 for Quill, 2 for Pip and 1 for Yara."
 
-  nine_cells = "a3 down, b3 down, c3 down, c3 right, c2 right"
   expect told(played(nine_cells, "pip d2, rest, pip b1, rest, quill d3, rest"), "quill c1 right")[1]
     == "  Too heavy! A piece of 9 cells drops to the ground, with Quill and Pip on it."
 }
