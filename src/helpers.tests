@@ -24,11 +24,11 @@ pub fn leaf_cut_at(cuts: Str) -> Leaf {
   Leaf(edges)
 }
 
-// Reads a move such as "pip d2 up", "pip d2" or "rest".
+// Reads a move such as "pip d2 up", "p d2" or "rest".
 pub fn move(text: Str) -> Move {
   words = text.words().list()
   if words == ["rest"] { return :rest }
-  ant = Ant.from_name(words[0]) else panic("no such ant")
+  ant = Ant.all.first_where(named => named.name.starts_with(words[0])) else panic("no such ant")
   bite: Side? = if words.size > 2 {
     Side.from_name(words[2]) else panic("no such side")
   } else {

@@ -98,19 +98,28 @@ test "only a terminal that wants color gets it" with scenarios {
 
 const prompt = "Your move, such as `p f3 up`, or `hint` or `help`:"
 
-// An easy game after moves such as "pip e3 up, rest", to compare with what main shows.
-fn after(seed: Int, moves: Str) -> Session {
-  var sitting = Session(seed, :easy)
-  for text in moves.split(',') {
-    if not text.is_blank() { _ = sitting.play(helpers.move(text)) }
-  }
+// Moves are spelled as in a record, with a comma or a new line between them: "p e3 up, rest".
+fn turns_in(moves: Str) -> List<Text> { moves.replace(", ", "\n").lines().map(turn => "{turn}") }
 
+fn first_turns(moves: Str, count: Size) -> Text { turns_in(moves)[..count].join(", ") }
+
+// The record of these moves. It's built without src/record.stet, so that it can check that.
+fn record_of(seed: Int, moves: Str, level: Level = :easy) -> Text {
+  var text = "Cut Your Own Sail\nleaf {seed}\nlevel {level.name}\n"
+  for turn in turns_in(moves) { text.add("{turn}\n") }
+  text
+}
+
+// The game after these moves, to compare with what main shows.
+fn after(seed: Int, moves: Str, level: Level = :easy) -> Session {
+  var sitting = Session(seed, level)
+  for turn in turns_in(moves) { _ = sitting.play(helpers.move(turn)) }
   sitting
 }
 
-fn greeting(seed: Int, level: Str = "easy") -> Text {
+fn greeting(seed: Int, level: Level = :easy) -> Text {
   """
-    Cut Your Own Sail: leaf {seed}, against the {level} computer.
+    Cut Your Own Sail: leaf {seed}, against the {level.name} computer.
     You are Red, (P) and (Q). Stand on a piece of up to 4 cells, and cut it free.
     """
 }
@@ -121,7 +130,16 @@ fn closing(sitting: Session) -> Text { sitting.closing().join("\n") }
 // A run that prints just these lines, and succeeds.
 fn printing(lines: Str) -> CommandResult { CommandResult { exit_code: 0, stdout: "{lines}\n" } }
 
-const first_round = "pip e3 up, yara c2 down"
+// Most tests play this game on leaf 1, in which Black's moves are the easy level's own.
+const one_round = "p e3 up, y c2 down"
+const two_rounds = "{one_round}, p e3 right, z b3 up"
+const empty_record = record_of(1, "")
+const one_round_record = record_of(1, one_round)
+const two_round_record = record_of(1, two_rounds)
+
+// On leaf 122, this ends with a steal that leaves both of Red's ants away.
+const until_red_is_away =
+  "p d2 right, y e6 up, q c3 up, y e6 right, p d2 down, y c6 up, p c2 down, y d6 up, q c6 up"
 
 test "undo ignores lines that played nothing, and the computer answers the same again"
     with scenarios {
@@ -135,7 +153,7 @@ test "undo ignores lines that played nothing, and the computer answers the same 
       {prompt}
       Pip walks to e3 and cuts e3-e2.
       Yara walks to c2 and cuts c2-c3.
-      {board(after(1, first_round))}
+      {board(after(1, one_round))}
       {prompt}
       There's no leaf there to stand on.
       {prompt}
@@ -149,18 +167,13 @@ test "undo ignores lines that played nothing, and the computer answers the same 
       {prompt}
       Pip walks to e3 and cuts e3-e2.
       Yara walks to c2 and cuts c2-c3.
-      {board(after(1, first_round))}
+      {board(after(1, one_round))}
       {prompt}
-      {closing(after(1, first_round))}
+      {closing(after(1, one_round))}
       """
     expect run_command("--seed 1 --level easy", input: input) == printing(expected)
   })
 }
-
-const easy_heading = "Cut Your Own Sail\nleaf 1\nlevel easy\n"
-const one_round = "{easy_heading}p e3 up\ny c2 down\n"
-const two_rounds = "{one_round}p e3 right\nz b3 up\n"
-const second_round = "{first_round}, pip e3 right, zed b3 up"
 
 // Types a line, and returns all that's printed before the next prompt.
 fn reply(process: HostProcess, line: Str) -> Text {
@@ -181,7 +194,7 @@ test "a saved game is kept up to date, whatever other saves fail" with scenarios
       {prompt}
       Pip walks to e3 and cuts e3-e2.
       Yara walks to c2 and cuts c2-c3.
-      {board(after(1, first_round))}
+      {board(after(1, one_round))}
       {prompt}
       Say where, as in `save monday.sail`.
       {prompt}
@@ -193,12 +206,12 @@ test "a saved game is kept up to date, whatever other saves fail" with scenarios
       {prompt}
       Pip, at e3, cuts e3-f3.
       Zed walks to b3 and cuts b3-b2.
-      {board(after(1, second_round))}
+      {board(after(1, two_rounds))}
       {prompt}
-      {closing(after(1, second_round))}
+      {closing(after(1, two_rounds))}
       """
     expect run_command("--seed 1 --level easy", input: input) == printing(expected)
-    expect read_file("My Game.sail") == two_rounds and read_file("list.txt") == "eggs\n"
+    expect read_file("My Game.sail") == two_round_record and read_file("list.txt") == "eggs\n"
   })
 }
 
@@ -211,13 +224,13 @@ test "only the latest name is kept, and it's up to date at each prompt" with sce
 
     _ = reply(process, "p e3 up")
     expect reply(process, "save a") == "a is already there. Choose another name."
-    expect read_file("a") == easy_heading and read_file("b") == one_round
+    expect read_file("a") == empty_record and read_file("b") == one_round_record
     _ = reply(process, "undo")
-    expect read_file("b") == easy_heading
+    expect read_file("b") == empty_record
 
     main_host().edit_disk(disk => { _ = disk.files.swap_remove("b") })
     _ = reply(process, "look")
-    expect read_file("b") == easy_heading
+    expect read_file("b") == empty_record
     process.signal(:kill)
   })
 }
@@ -228,14 +241,13 @@ test "a full disk is reported and leaves the old record, which later catches up"
     _ = reply(process, "save a")
     main_host().edit_disk(disk => { disk.free_bytes = 0 })
     expect reply(process, "save b") == "Couldn't save to b."
-    expect reply(process, "p e3 up")
-      .ends_with("{board(after(1, first_round))}\nCouldn't save to a.")
+    expect reply(process, "p e3 up").ends_with("{board(after(1, one_round))}\nCouldn't save to a.")
     expect reply(process, "save b") == "Couldn't save to b.\nCouldn't save to a."
-    expect read_file("a") == easy_heading and read_file("b") is none
+    expect read_file("a") == empty_record and read_file("b") is none
 
     main_host().edit_disk(disk => { disk.free_bytes = 1_000_000 })
-    expect reply(process, "look") == board(after(1, first_round))
-    expect read_file("a") == one_round
+    expect reply(process, "look") == board(after(1, one_round))
+    expect read_file("a") == one_round_record
     process.signal(:kill)
   })
 }
@@ -279,8 +291,8 @@ test "undo reaches back into a resumed record, which is kept up to date" with sc
   with_game(() => {
     by_hand = "Cut Your Own Sail\r\nleaf 1\r\nlevel easy\r\n\r\nPip e3 u\r\nrest\r\n"
     (saved, moves, undone, moves_left, saved_after): (Str, Str, Str, Str, Str) = each(
-      (two_rounds, second_round, "p e3 right", first_round, one_round),
-      (by_hand, "pip e3 up, rest", "p e3 up", "", easy_heading),
+      (two_round_record, two_rounds, "p e3 right", one_round, one_round_record),
+      (by_hand, "p e3 up, rest", "p e3 up", "", empty_record),
     )
     write_file("My Game.sail", saved)
     expected = """
@@ -299,10 +311,9 @@ test "undo reaches back into a resumed record, which is kept up to date" with sc
 
 test "undo skips a turn that passed by itself, and forgets a steal" with scenarios {
   with_game(() => {
-    left = "pip d2 right, yara e6 up, quill c3 up, yara e6 right, pip d2 down, yara c6 up, "
-      + "pip c2 down, yara d6 up"
-    moves = "{left}, quill c6 up, zed d3 down, rest, zed g3 right"
-    write_file("steal.sail", "Cut Your Own Sail\nleaf 122\nlevel easy\n" + moves.replace(",", "\n"))
+    moves = "{until_red_is_away}, z d3 down, rest, z g3 right"
+    left = first_turns(moves, 8)
+    write_file("steal.sail", record_of(122, moves))
     expected = """
       {greeting(122)}
       {board(after(122, moves))}
@@ -320,38 +331,39 @@ test "undo skips a turn that passed by itself, and forgets a steal" with scenari
 
 test "a record that stops on Black's turn goes on with Black's move" with scenarios {
   with_game(() => {
-    write_file("a", "{easy_heading}p e3 up\n")
+    write_file("a", record_of(1, "p e3 up"))
     expected = """
       {greeting(1)}
-      {board(after(1, "pip e3 up"))}
+      {board(after(1, "p e3 up"))}
       Yara walks to c2 and cuts c2-c3.
-      {board(after(1, first_round))}
+      {board(after(1, one_round))}
       {prompt}
-      {closing(after(1, first_round))}
+      {closing(after(1, one_round))}
       """
     expect run_command("--resume a") == printing(expected)
-    expect read_file("a") == one_round
+    expect read_file("a") == one_round_record
   })
 }
 
 test "a finished game shows just its opening lines and closing, even on a full disk"
     with scenarios {
   with_game(() => {
-    write_file("a", easy_heading + "rest\n".repeat(60))
+    all_day = "rest\n".repeat(60)
+    write_file("a", record_of(1, all_day))
     main_host().edit_disk(disk => { disk.free_bytes = 0 })
     expect run_command("--resume a", input: "undo\n")
-      == printing("{greeting(1)}\n{closing(after(1, "rest,".repeat(60)))}")
+      == printing("{greeting(1)}\n{closing(after(1, all_day))}")
   })
 }
 
 test "--save beside --resume keeps the file that it names, and no other" with scenarios {
   with_game(() => {
-    write_file("a", one_round)
+    write_file("a", one_round_record)
     expect run_command("--resume a --save b", input: "p right\n").exit_code == 0
     expect run_command("--resume a --save b", input: "undo\n").exit_code == 1
-    expect read_file("a") == one_round and read_file("b") == two_rounds
+    expect read_file("a") == one_round_record and read_file("b") == two_round_record
     expect run_command("--resume a --save ./a", input: "undo\n").exit_code == 0
-    expect read_file("a") == easy_heading
+    expect read_file("a") == empty_record
   })
 }
 
@@ -370,9 +382,9 @@ test "--watch finishes a resumed game as it would have gone" with scenarios {
 
 test "a bad record is refused whole" with scenarios {
   with_game(() => {
-    bad = "{one_round}\nq k4\nrest\n"
+    bad = "{one_round_record}\nq k4\nrest\n"
     write_file("bad.sail", bad)
-    write_file("bytes.sail", concat([one_round, [0xff]]))
+    write_file("bytes.sail", concat([one_round_record, [0xff]]))
     (name, reason) = each(
       (
         "bad.sail",
@@ -389,7 +401,7 @@ test "a bad record is refused whole" with scenarios {
 
 test "a resumed game has its own seed and level" with scenarios {
   with_game(() => {
-    write_file("good.sail", one_round)
+    write_file("good.sail", one_round_record)
     (option, value) = each(("--seed", "2"), ("--level", "normal"), ("--level", "easy"))
     run = run_command("--resume good.sail {option} {value}")
     expect run.exit_code == 2 and run.stdout == "" and run.stderr.contains(option)
@@ -399,17 +411,17 @@ test "a resumed game has its own seed and level" with scenarios {
 // `check_all_or_nothing` won't do here, since it wants a failed write to end the game.
 test "a kept record is old or new, whenever the disk fails or the game is killed" with scenarios {
   with_game(() => {
-    write_file("a", two_rounds)
+    write_file("a", two_round_record)
     write_file("list.txt", "eggs\n")
     simulate(() => {
       run = run_command("--resume a", input: "save list.txt\nundo\n")
       expect not run.stdout.contains(let_go)  // A write that fails late is still this game's own.
       if run.exit_code == 0 and not run.stdout.contains("Couldn't save to a.") {
-        expect read_file("a") == one_round
+        expect read_file("a") == one_round_record
       }
     })
 
-    expect read_file("a") == two_rounds or read_file("a") == one_round
+    expect read_file("a") == two_round_record or read_file("a") == one_round_record
     expect read_file("list.txt") == "eggs\n"
   })
 }
@@ -423,22 +435,23 @@ test "quitting a game that was left at its prompt doesn't wipe out another's tur
     expect run_command("--resume a", input: "p right\n").exit_code == 0
     left.type_text("quit\n")
     expect left.wait_for_exit(1s) == 0
-    expect left.stdout().ends_with("{prompt}\n{let_go}\n{closing(after(1, first_round))}\n")
-    expect read_file("a") == two_rounds
+    expect left.stdout().ends_with("{prompt}\n{let_go}\n{closing(after(1, one_round))}\n")
+    expect read_file("a") == two_round_record
   })
 }
 
 test "a changed file is reported once, and is then like any other that's there" with scenarios {
   with_game(() => {
-    write_file("a", one_round)
+    write_file("a", one_round_record)
     process = start_command("--resume a")
     _ = reply(process, "look")
 
     // The last two spell the same game, and are what this game would write next.
-    changed: Text = each("", "eggs\n", one_round.replace("e3", "d3"), "{one_round}\n", easy_heading)
+    changed: Text =
+      each("", "eggs\n", one_round_record.replace("e3", "d3"), "{one_round_record}\n", empty_record)
     write_file("a", changed)
     (line, answer): (Str, Text) = each(
-      ("look", "{board(after(1, first_round))}\n{let_go}"),
+      ("look", "{board(after(1, one_round))}\n{let_go}"),
       ("undo", "You take back `p e3 up`.\n{board(after(1, ""))}\n{let_go}"),
       ("save b/c", "Couldn't save to b/c.\n{let_go}"),
       ("save a", let_go),
@@ -464,8 +477,8 @@ test "a file that's written again with the same bytes is still kept" with scenar
   with_game(() => {
     process = start_command("--seed 1 --level easy --save a")
     _ = reply(process, "look")
-    write_file("a", easy_heading)
-    expect not reply(process, "p e3 up").contains(let_go) and read_file("a") == one_round
+    write_file("a", empty_record)
+    expect not reply(process, "p e3 up").contains(let_go) and read_file("a") == one_round_record
     process.signal(:kill)
   })
 }
@@ -478,7 +491,7 @@ test "a change that's made after a save has failed isn't overwritten" with scena
     expect reply(process, "p e3 up").ends_with("Couldn't save to a.")
     main_host().edit_disk(disk => { disk.free_bytes = 1_000_000 })
     expect run_command("--resume a", input: "p e3 up\n").exit_code == 0
-    expect reply(process, "undo").ends_with(let_go) and read_file("a") == one_round
+    expect reply(process, "undo").ends_with(let_go) and read_file("a") == one_round_record
     process.signal(:kill)
   })
 }
@@ -489,9 +502,9 @@ test "a write that fails once the new file is in place isn't taken for another's
     _ = reply(process, "look")
     main_host().edit_disk(disk => { disk.syncs_before_failure = 1 })  // The folder's sync fails.
     expect reply(process, "p e3 up").ends_with("Couldn't save to a.")
-    expect read_file("a") == one_round
+    expect read_file("a") == one_round_record
     main_host().edit_disk(disk => { disk.syncs_before_failure = none })
-    expect not reply(process, "p right").contains(let_go) and read_file("a") == two_rounds
+    expect not reply(process, "p right").contains(let_go) and read_file("a") == two_round_record
     process.signal(:kill)
   })
 }
@@ -499,7 +512,7 @@ test "a write that fails once the new file is in place isn't taken for another's
 test "a write that fails late is still its own if the file can't be read back at once"
     with scenarios {
   with_game(() => {
-    write_file("a", two_rounds)
+    write_file("a", two_round_record)
     write_file("list.txt", "eggs\n")
     simulate(
       replay: "error(Disk.close, 1, failed(other)), error(Fs.read, 7, failed(other))",
@@ -509,7 +522,7 @@ test "a write that fails late is still its own if the file can't be read back at
       },
     )
 
-    expect read_file("a") == one_round
+    expect read_file("a") == one_round_record
   })
 }
 
@@ -517,7 +530,7 @@ test "of two games that play on from one file at once, neither loses a turn with
     with scenarios {
   set_time_limit(120s)  // The computer is slow in a test build.
   with_game(() => {
-    write_file("a", one_round)
+    write_file("a", one_round_record)
     operation = each(1..=80)
     (first, second) = sim.pause_at_file_operation(
       operation,
@@ -529,7 +542,7 @@ test "of two games that play on from one file at once, neither loses a turn with
 
     other = second else return
     saved = read_file("a") else panic("it's gone")
-    expect saved.starts_with(one_round) and saved != one_round
+    expect saved.starts_with(one_round_record) and saved != one_round_record
     expect saved.contains("rest\n") or first.stdout.contains(let_go)
     expect saved.contains("p e3 right\n") or other.stdout.contains(let_go)
   })
@@ -550,8 +563,7 @@ const whole_game = """
 
 test "a replay tells each recorded turn, and shows the leaf as it shrinks" with scenarios {
   with_game(() => {
-    saved = "Cut Your Own Sail\nleaf 3\nlevel easy\n{whole_game.replace(", ", "\n")}\n"
-    write_file("whole.sail", saved)
+    write_file("whole.sail", record_of(3, whole_game))
     run = run_command("--replay whole.sail")
     expect run.exit_code == 0 and run.stdout.count("A steal for Red!") == 1
     expect run.stdout.lines().filter(line => line.ends_with("still attached.")) == [
@@ -581,13 +593,13 @@ test "a watched game replays just as it was printed" with scenarios {
 
 test "a replay stops where its record does, waits for no input and writes nothing" with scenarios {
   with_game(() => {
-    by_hand = "{easy_heading}Pip e3 u"
+    by_hand = "{empty_record}Pip e3 u"
     write_file("a", by_hand)
     expected = """
       Cut Your Own Sail: leaf 1, against the easy computer.
       {board(after(1, ""))}
       Pip walks to e3 and cuts e3-e2.
-      {closing(after(1, "pip e3 up"))}
+      {closing(after(1, "p e3 up"))}
       """
     process = start_command("--replay a")
     expect process.wait_for_exit(1s) == 0 and process.stdout() == "{expected}\n"
@@ -597,7 +609,7 @@ test "a replay stops where its record does, waits for no input and writes nothin
 
 test "a replay takes no other option" with scenarios {
   with_game(() => {
-    write_file("a", one_round)
+    write_file("a", one_round_record)
     other = each("--seed 1", "--level normal", "--watch easy", "--save b", "--resume a")
     run = run_command("--replay a {other}")
     expect run.exit_code == 2 and run.stdout == "" and run.stderr.contains(other.cut(' ').0)
@@ -613,16 +625,9 @@ test "the help names each way to keep a game" with scenarios {
   })
 }
 
-// Moves such as "p e3 up, rest", on one line or several, as a hasty game's record.
-fn hasty_record(seed: Int, moves: Str) -> Text {
-  "Cut Your Own Sail\nleaf {seed}\nlevel hasty\n{moves.replace(", ", "\n")}\n"
-}
-
-fn hasty_after(seed: Int, moves: Str) -> Session { record.read(hasty_record(seed, moves)) }
-
 test "a hasty game is kept and resumed, and has the same answers after an undo" with scenarios {
   with_game(() => {
-    first = hasty_after(1, "q b1 down, z c1 left")
+    first = after(1, "q b1 down, z c1 left", :hasty)
     gift = """
       Quill walks to b1 and cuts b1-b2.
       Zed walks to c1 and cuts c1-b1.
@@ -630,8 +635,8 @@ test "a hasty game is kept and resumed, and has the same answers after an undo" 
       {board(first)}
       """
     started = """
-      {greeting(1, "hasty")}
-      {board(hasty_after(1, ""))}
+      {greeting(1, :hasty)}
+      {board(after(1, "", :hasty))}
       {prompt}
       {gift}
       {prompt}
@@ -639,11 +644,11 @@ test "a hasty game is kept and resumed, and has the same answers after an undo" 
       """
     expect run_command("--seed 1 --level hasty --save first.sail", input: "q b1 down\n")
       == printing(started)
-    expect read_file("first.sail") == hasty_record(1, "q b1 down, z c1 left")
+    expect read_file("first.sail") == record_of(1, "q b1 down, z c1 left", :hasty)
 
-    second = hasty_after(1, "q b1 down, z c1 left, p e1 down, y d6 left")
+    second = after(1, "q b1 down, z c1 left, p e1 down, y d6 left", :hasty)
     resumed = """
-      {greeting(1, "hasty")}
+      {greeting(1, :hasty)}
       {board(first)}
       {prompt}
       Pip walks to e1 and cuts e1-e2.
@@ -712,11 +717,11 @@ test "hasty answers a resumed game with the cut that its rule picks" with scenar
           """,
       ),
     )
-    write_file("game.sail", hasty_record(seed, moves))
-    answered = hasty_after(seed, "{moves}, {answer}")
+    write_file("game.sail", record_of(seed, moves, :hasty))
+    answered = after(seed, "{moves}, {answer}", :hasty)
     expected = """
-      {greeting(seed, "hasty")}
-      {board(hasty_after(seed, moves))}
+      {greeting(seed, :hasty)}
+      {board(after(seed, moves, :hasty))}
       {told}
       {board(answered)}
       {prompt}
@@ -742,7 +747,7 @@ const hasty_game = """
 test "hasty can play both sides" with scenarios {
   with_game(() => {
     run = run_command("--seed 1 --level hasty --watch hasty")
-    expect run == printing(hasty_after(1, hasty_game).replay().join("\n"))
+    expect run == printing(after(1, hasty_game, :hasty).replay().join("\n"))
     expect run.stdout.starts_with("Cut Your Own Sail: leaf 1, against the hasty computer.\n")
     expect run.stdout.ends_with("Dusk falls, and Black wins by 8 cells.\n")
   })
@@ -760,10 +765,10 @@ const bad_name = "That name isn't valid UTF-8. Choose another name."
 test "a name that's typed in Latin-1 is refused, and the same file is still kept" with scenarios {
   with_game(() => {
     name = system.decode_file_name(concat(["caf", [0xe9]]))
-    write_file(name, one_round)
+    write_file(name, one_round_record)
     run = run_command("--resume {name}", input: concat(["save caf", [0xe9], "\np right\n"]))
     expect run.stdout.contains("{prompt}\n{bad_name}\n{prompt}\n")
-    expect read_file(name) == two_rounds and read_file("caf\u{fffd}") is none
+    expect read_file(name) == two_round_record and read_file("caf\u{fffd}") is none
   })
 }
 
@@ -794,15 +799,17 @@ const name_pieces: List<List<u8>> = [
 test "a save goes to a file with just the bytes of the typed name, or to none" with scenarios {
   with_game(() => {
     typed = concat([each(name_pieces), each(name_pieces)])
-    write_file("kept", one_round)
+    write_file("kept", one_round_record)
     run = run_command("--resume kept", input: concat(["save ", typed, "\nundo\n"]))
     if typed.utf8() is some(name) {
       expect run.stdout.lines().has("Saved to {name}.")
-      expect all_files()
-        == Map.of_pairs([("kept", one_round), (system.decode_file_name(typed), easy_heading)])
+      expect all_files() == Map.of_pairs([
+        ("kept", one_round_record),
+        (system.decode_file_name(typed), empty_record),
+      ])
     } else {
       expect run.stdout.lines().has(bad_name)
-      expect all_files() == Map.of_pairs([("kept", easy_heading)])
+      expect all_files() == Map.of_pairs([("kept", empty_record)])
     }
   })
 }
@@ -814,15 +821,9 @@ test "a watched game that's interrupted has kept the rounds that were shown" wit
     process.signal(:int)
     expect process.wait_for_exit(1s) != 0
     expect read_file("w") is some(saved)
-      and saved.starts_with(easy_heading)
-      and saved != easy_heading
+      and saved.starts_with(empty_record)
+      and saved != empty_record
   })
-}
-
-// An easy game's record, with the first few turns of `whole_game`.
-fn record_of_turns(turns: Size) -> Text {
-  moves = whole_game.replace(", ", "\n").lines()[..turns].map(line => "{line}\n")
-  "Cut Your Own Sail\nleaf 3\nlevel easy\n{moves.join("")}"
 }
 
 // All that someone may have seen of a watched game that began at one record and has reached
@@ -844,8 +845,8 @@ test "wherever a watched game is killed, its file lacks at most the last turn th
   set_time_limit(120s)  // The computer is slow in a test build.
   with_game(() => {
     (options, start) = each(
-      ("--seed 3 --level easy --save a", record_of_turns(0)),
-      ("--resume a", record_of_turns(56)),
+      ("--seed 3 --level easy --save a", record_of(3, "")),
+      ("--resume a", record_of(3, first_turns(whole_game, 56))),
     )
     if options == "--resume a" { write_file("a", start) }
     operation = each(1..=120)
@@ -870,7 +871,7 @@ test "wherever a watched game is killed, its file lacks at most the last turn th
 
 test "a watched game tells of a full disk only if it's still full at the closing" with scenarios {
   with_game(() => {
-    start = record_of_turns(50)
+    start = record_of(3, first_turns(whole_game, 50))
     write_file("a", start)
     usual = run_command("--resume a --watch easy")
     whole = read_file("a") else panic("it's gone")
@@ -910,9 +911,7 @@ test "a watched game tells of a changed file once, when it finds it, and plays o
 test "a played game is saved before a prompt, and not after each of the computer's turns"
     with scenarios {
   with_game(() => {
-    moves =
-      "p d2 right, y e6 up, q c3 up, y e6 right, p d2 down, y c6 up, p c2 down, y d6 up, q c6 up"
-    write_file("a", "Cut Your Own Sail\nleaf 122\nlevel easy\n{moves.replace(", ", "\n")}\n")
+    write_file("a", record_of(122, until_red_is_away))
     writes = scenarios.count_writes_containing("leaf 122")
     _ = run_command("--resume a")
     expect read_file("a")?.lines().size == 3 + 9 + 3  // Red's turn passed by itself.
@@ -958,16 +957,11 @@ const about_to_draw = """
   p d4 up, z e4 up
   """
 
-// Starts a game from moves such as "p e3 up, rest", on one line or several.
-fn resumed(seed: Int, level: Str, moves: Str) -> HostProcess {
-  write_file("a", "Cut Your Own Sail\nleaf {seed}\nlevel {level}\n{moves.replace(", ", "\n")}\n")
-  start_command("--resume a")
-}
-
 test "`try` says that a move loses the game, which is told as usual when it's played"
     with scenarios {
   with_game(() => {
-    process = resumed(2, "normal", about_to_lose)
+    write_file("a", record_of(2, about_to_lose, :normal))
+    process = start_command("--resume a")
     expect reply(process, "try rest") == "If you do that:\n  Red rests."
     expect reply(process, "try q e4 right") == """
       If you do that:
@@ -990,7 +984,8 @@ test "`try` says that a move loses the game, which is told as usual when it's pl
 
 test "`hint` says that its move wins the game" with scenarios {
   with_game(() => {
-    process = resumed(58, "easy", about_to_win)
+    write_file("a", record_of(58, about_to_win))
+    process = start_command("--resume a")
     expect reply(process, "hint") == """
       You could play `q f4 left`:
         Quill, at f4, cuts f4-e4.
@@ -1007,7 +1002,8 @@ test "`hint` says that its move wins the game" with scenarios {
 
 test "`try` says that a move draws the game" with scenarios {
   with_game(() => {
-    process = resumed(18, "easy", about_to_draw)
+    write_file("a", record_of(18, about_to_draw))
+    process = start_command("--resume a")
     expect reply(process, "try p e3 down") == """
       If you do that:
         Pip walks to e3 and cuts e3-e4.
@@ -1022,8 +1018,8 @@ test "a name in quotes is the same file as on the command line" with scenarios {
   with_game(() => {
     run = run_command("--seed 1 --level easy", input: "save \"my game\"\np e3 up\nsave 'my game'\n")
     expect run.stdout.count("\nSaved to my game.\n") == 2
-    expect all_files() == Map.of_pairs([("my game", one_round)])
-    expect run_command("--resume \"my game\"").stdout.contains(board(after(1, first_round)))
+    expect all_files() == Map.of_pairs([("my game", one_round_record)])
+    expect run_command("--resume \"my game\"").stdout.contains(board(after(1, one_round)))
   })
 }
 
@@ -1034,7 +1030,7 @@ test "any other quote or ~ is part of the name" with scenarios {
     expect reply(process, "save \"\"") == "Say where, as in `save monday.sail`."
     expect reply(process, "save \"list.txt\"") == "list.txt is already there. Choose another name."
     for name in ["pip's", "\"odd", "~old", "café", "caf\u{fffd}"] {
-      expect reply(process, "save {name}") == "Saved to {name}." and read_file(name) == easy_heading
+      expect reply(process, "save {name}") == "Saved to {name}." and read_file(name) == empty_record
     }
 
     expect read_file("list.txt") == "milk\n"
@@ -1049,7 +1045,7 @@ test "a name that begins with ~/ is in the home folder" with scenarios {
     expect reply(process, "save ~/x.sail") == "Saved to ~/x.sail."
     expect reply(process, "save ~/list.txt") == "~/list.txt is already there. Choose another name."
     _ = reply(process, "p e3 up")
-    expect read_file("/home/pip/x.sail") == one_round
+    expect read_file("/home/pip/x.sail") == one_round_record
 
     write_file("/home/pip/x.sail", "")
     expect reply(process, "rest")
@@ -1066,7 +1062,7 @@ test "with no home folder, a name that begins with ~/ can't be saved to" with sc
       input: "save ~/x.sail\np e3 up\n",
     )
     expect run.stdout.contains("{prompt}\nCouldn't save to ~/x.sail.\n{prompt}\n")
-    expect all_files() == Map.of_pairs([("~/list.txt", "eggs\n"), ("a", one_round)])
+    expect all_files() == Map.of_pairs([("~/list.txt", "eggs\n"), ("a", one_round_record)])
   })
 }
 
@@ -1096,7 +1092,7 @@ test "any name can be put in quotes, and then saves what it would on the command
     options = "HOME={home} --seed 1 --level easy"
     _ = run_command("{options} --save {shlex.join([folder + name])}", input: "p e3 up\n")
     expected = all_files()
-    expect read_file(folder + name) == one_round
+    expect read_file(folder + name) == one_round_record
     scenarios.remove_file(folder + name)
 
     run = run_command(options, input: "save {quote}{typed_folder}{name}{quote}\np e3 up\n")
@@ -1134,9 +1130,9 @@ test "a save to a link goes ahead just if it leads to the kept file, whichever f
     with scenarios {
   with_game(() => {
     make_links()
-    write_file("a", one_round)
+    write_file("a", one_round_record)
     if each(true, false) {
-      for other in ["b", "games/a"] { write_file(other, one_round) }
+      for other in ["b", "games/a"] { write_file(other, one_round_record) }
     }
 
     var expected = all_files()
@@ -1156,7 +1152,7 @@ test "a save to a link goes ahead just if it leads to the kept file, whichever f
     expect all_files() == expected
 
     _ = reply(process, "undo")
-    expected["a"] = easy_heading
+    expected["a"] = empty_record
     expect all_files() == expected
     process.signal(:kill)
   })
@@ -1166,7 +1162,7 @@ test "a link to a kept file that can't be made again isn't called taken, though 
     with scenarios {
   with_game(() => {
     make_links()
-    write_file("a", one_round)
+    write_file("a", one_round_record)
     process = start_command("--resume l")
     _ = reply(process, "look")
     scenarios.remove_file("a")
@@ -1177,7 +1173,7 @@ test "a link to a kept file that can't be made again isn't called taken, though 
 
     main_host().edit_disk(disk => { disk.free_bytes = 1_000_000 })
     expect reply(process, "save l") == "Saved to l."
-    expect all_files() == Map.of_pairs([("a", one_round)])
+    expect all_files() == Map.of_pairs([("a", one_round_record)])
     process.signal(:kill)
   })
 }

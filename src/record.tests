@@ -36,6 +36,11 @@ test "an edited record may have blank lines, Windows line ends and any spelling 
   expect write(read(edited)) == "{heading}p e3 up\ny c2 down\np e3 right\n"
 }
 
+test "a move may be indented, and name its ant in full" {
+  expect write(read("{heading}pip e3 up\n yara c2 down\n quill b5 up\n zed b3 up\n rest"))
+    == "{heading}p e3 up\ny c2 down\nq b5 up\nz b3 up\nrest\n"
+}
+
 test "the first bad line is named, counting blank ones" {
   (text, message): (Text, Text) = each(
     ("", "line 1: Expected `Cut Your Own Sail`."),
