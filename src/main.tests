@@ -1,17 +1,21 @@
-// These tests run the real main on a simulated machine.
-import file_details
-import server/scenarios {
-  CommandResult, HostProcess, becomes_true, check_all_or_nothing, check_concurrent, main_host,
-  read_file, run_command, start_command, write_file,
-}
+// These tests run the real main on a simulated machine. They cover its options and its prompt, and
+// scenes/ has a file for each other subject.
 import shlex
 import sim
 import system
 import tasks
-import ./helpers
+import server/scenarios {
+  CommandResult, becomes_true, check_all_or_nothing, check_concurrent, main_host, read_file,
+  run_command, start_command, write_file,
+}
 import ./record
+import ./scenes/setup {
+  after, all_files, board, closing, empty_record, first_turns, greeting, let_go, one_round,
+  one_round_record, printing, prompt, record_of, reply, two_round_record, two_rounds,
+  until_red_is_away, whole_game,
+}
 
-fn with_game(scene: fn()) { scenarios.run(main, autostart: false, scene) }
+pub fn with_game(scene: fn()) { scenarios.run(main, autostart: false, scene) }
 
 test "each line is answered before the next is typed" with scenarios {
   with_game(() => {
@@ -96,51 +100,6 @@ test "only a terminal that wants color gets it" with scenarios {
   })
 }
 
-const prompt = "Your move, such as `p f3 up`, or `hint` or `help`:"
-
-// Moves are spelled as in a record, with a comma or a new line between them: "p e3 up, rest".
-fn turns_in(moves: Str) -> List<Text> { moves.replace(", ", "\n").lines().map(turn => "{turn}") }
-
-fn first_turns(moves: Str, count: Size) -> Text { turns_in(moves)[..count].join(", ") }
-
-// The record of these moves. It's built without src/record.stet, so that it can check that.
-fn record_of(seed: Int, moves: Str, level: Level = :easy) -> Text {
-  var text = "Cut Your Own Sail\nleaf {seed}\nlevel {level.name}\n"
-  for turn in turns_in(moves) { text.add("{turn}\n") }
-  text
-}
-
-// The game after these moves, to compare with what main shows.
-fn after(seed: Int, moves: Str, level: Level = :easy) -> Session {
-  var sitting = Session(seed, level)
-  for turn in turns_in(moves) { _ = sitting.play(helpers.move(turn)) }
-  sitting
-}
-
-fn greeting(seed: Int, level: Level = :easy) -> Text {
-  """
-    Cut Your Own Sail: leaf {seed}, against the {level.name} computer.
-    You are Red, (P) and (Q). Stand on a piece of up to 4 cells, and cut it free.
-    """
-}
-
-fn board(sitting: Session) -> Text { sitting.board().join("\n") }
-fn closing(sitting: Session) -> Text { sitting.closing().join("\n") }
-
-// A run that prints just these lines, and succeeds.
-fn printing(lines: Str) -> CommandResult { CommandResult { exit_code: 0, stdout: "{lines}\n" } }
-
-// Most tests play this game on leaf 1, in which Black's moves are the easy level's own.
-const one_round = "p e3 up, y c2 down"
-const two_rounds = "{one_round}, p e3 right, z b3 up"
-const empty_record = record_of(1, "")
-const one_round_record = record_of(1, one_round)
-const two_round_record = record_of(1, two_rounds)
-
-// On leaf 122, this ends with a steal that leaves both of Red's ants away.
-const until_red_is_away =
-  "p d2 right, y e6 up, q c3 up, y e6 right, p d2 down, y c6 up, p c2 down, y d6 up, q c6 up"
-
 test "undo ignores lines that played nothing, and the computer answers the same again"
     with scenarios {
   with_game(() => {
@@ -173,15 +132,6 @@ test "undo ignores lines that played nothing, and the computer answers the same 
       """
     expect run_command("--seed 1 --level easy", input: input) == printing(expected)
   })
-}
-
-// Types a line, and returns all that's printed before the next prompt.
-fn reply(process: HostProcess, line: Str) -> Text {
-  expect becomes_true(1s, () => process.stdout().ends_with("{prompt}\n"))
-  seen = process.stdout().size
-  process.type_text("{line}\n")
-  expect becomes_true(1s, () => process.stdout()[seen..].ends_with("{prompt}\n"))
-  process.stdout()[seen..].trim_suffix("\n{prompt}\n")
 }
 
 test "a saved game is kept up to date, whatever other saves fail" with scenarios {
@@ -426,8 +376,6 @@ test "a kept record is old or new, whenever the disk fails or the game is killed
   })
 }
 
-const let_go = "a was changed by something else, so it's no longer kept."
-
 test "quitting a game that was left at its prompt doesn't wipe out another's turns" with scenarios {
   with_game(() => {
     left = start_command("--seed 1 --level easy --save a")
@@ -547,19 +495,6 @@ test "of two games that play on from one file at once, neither loses a turn with
     expect saved.contains("p e3 right\n") or other.stdout.contains(let_go)
   })
 }
-
-const whole_game = """
-  q c2 down, y c6 up, q b2 down, y b6 up, q c2 right, y c6 right
-  q c1 right, y c7 right, p d2 down, z d5 up, p d2 down, z f6 up
-  p e2 down, y e5 up, q f3 up, z f6 right, q f2 right, y e5 right
-  rest, y d5 left, rest, y d5 left, q f5 up, rest
-  p g4 down, rest, p h4 down, y g3 down, p i5 up, y j3 left
-  q f5 up, y j5 right, p i5 right, z g4, rest, z i4 right
-  rest, z j4 left, q g4 left, rest, p g3 left, rest
-  q f4 right, y e3 down, q g4 left, y f3 down, rest, y e3 left
-  rest, z d4 up, p c3 down, z c5 up, q b4 up, y c4 down
-  q b5 up, y e4 right, p c3 down, y e4 right, rest, y f4 left
-  """
 
 test "a replay tells each recorded turn, and shows the leaf as it shrinks" with scenarios {
   with_game(() => {
@@ -770,16 +705,6 @@ test "a name that's typed in Latin-1 is refused, and the same file is still kept
     expect run.stdout.contains("{prompt}\n{bad_name}\n{prompt}\n")
     expect read_file(name) == two_round_record and read_file("caf\u{fffd}") is none
   })
-}
-
-// Every file on the disk, by its name as `system.decode_file_name` spells it.
-fn all_files() -> Map<Text, Text> {
-  var found = Map<Text, Text>()
-  main_host().edit_disk(disk => {
-    for name, contents in disk.files { found[name] = contents.utf8_lossy() }
-  })
-
-  found
 }
 
 // Characters of each length, among them the ones that stand in for bad bytes, and parts of some.
@@ -1097,83 +1022,5 @@ test "any name can be put in quotes, and then saves what it would on the command
 
     run = run_command(options, input: "save {quote}{typed_folder}{name}{quote}\np e3 up\n")
     expect run.stdout.lines().has("Saved to {typed_folder}{name}.") and all_files() == expected
-  })
-}
-
-// Each link, what it holds, and the file that it leads to in the end, if it can lead to one.
-const links: List<(Text, Text, Text)> = [
-  ("l", "a", "a"),
-  ("to-l", "l", "a"),
-  ("whole-path", "/here/a", "a"),
-  ("games/up", "../a", "a"),
-  ("games/l", "a", "games/a"),
-  ("to-b", "b", "b"),
-  ("to-to-b", "to-b", "b"),
-  ("inside", "a/b", ""),
-  ("nowhere", "gone/a", ""),
-  ("as-folder", "a/", ""),
-]
-
-fn make_links() {
-  var linked = system.FakeDisk.new()
-  with Fs, Disk, FileInfo, FileControl = edit linked {
-    io.make_folders("games")
-    for (link, target, _) in links {
-      file_details.make_symlink(system.any_path(target), system.any_path(link))
-    }
-  }
-
-  main_host().edit_disk(disk => swap(edit disk, edit linked))
-}
-
-test "a save to a link goes ahead just if it leads to the kept file, whichever files are missing"
-    with scenarios {
-  with_game(() => {
-    make_links()
-    write_file("a", one_round_record)
-    if each(true, false) {
-      for other in ["b", "games/a"] { write_file(other, one_round_record) }
-    }
-
-    var expected = all_files()
-    process = start_command("--resume {each("a", "l", "games/up")}")
-    _ = reply(process, "look")
-    if each(true, false) { scenarios.remove_file("a") }
-
-    (link, _, file) = each(links)
-    name = each("", "./") + link
-    expect reply(process, "save {name}")
-      == if file == "a" {
-        "Saved to {name}."
-      } else {
-        "{name} is already there. Choose another name."
-      }
-
-    expect all_files() == expected
-
-    _ = reply(process, "undo")
-    expected["a"] = empty_record
-    expect all_files() == expected
-    process.signal(:kill)
-  })
-}
-
-test "a link to a kept file that can't be made again isn't called taken, though others are"
-    with scenarios {
-  with_game(() => {
-    make_links()
-    write_file("a", one_round_record)
-    process = start_command("--resume l")
-    _ = reply(process, "look")
-    scenarios.remove_file("a")
-    main_host().edit_disk(disk => { disk.free_bytes = 0 })
-    expect reply(process, "save to-l") == "Couldn't save to to-l.\nCouldn't save to l."
-    expect reply(process, "save to-b")
-      == "to-b is already there. Choose another name.\nCouldn't save to l."
-
-    main_host().edit_disk(disk => { disk.free_bytes = 1_000_000 })
-    expect reply(process, "save l") == "Saved to l."
-    expect all_files() == Map.of_pairs([("a", one_round_record)])
-    process.signal(:kill)
   })
 }
