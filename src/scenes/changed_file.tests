@@ -94,6 +94,12 @@ test "a write that fails late is still its own if the file can't be read back at
   with_game(() => {
     write_file("a", two_round_record)
     write_file("list.txt", "eggs\n")
+
+    // The write that follows `undo` fails once the new file is in place. The read that has to fail
+    // is the next one, in which the game looks at what it has left, and six come before that:
+    // - one to resume the game
+    // - one before each of the three prompts, to look for a change
+    // - two inside `replace_if_unchanged`, as it checks the file again for that write
     simulate(
       replay: "error(Disk.close, 1, failed(other)), error(Fs.read, 7, failed(other))",
       () => {
