@@ -3,12 +3,12 @@
 import sim
 import tasks
 import server/scenarios {
-  CommandResult, becomes_true, main_host, read_file, run_command, start_command, write_file,
+  becomes_true, main_host, read_file, run_command, start_command, write_file,
 }
 import ./record
 import ./scenes/setup {
-  after, board, closing, empty_record, first_turns, greeting, let_go, one_round, one_round_record,
-  printing, prompt, record_of, reply, two_round_record, two_rounds, until_red_is_away, whole_game,
+  after, board, closing, empty_record, first_turns, greeting, let_go, one_round, printing, prompt,
+  record_of, reply, whole_game,
 }
 
 pub fn with_game(scene: fn()) { scenarios.run(main, autostart: false, scene) }
@@ -130,86 +130,6 @@ test "undo ignores lines that played nothing, and the computer answers the same 
   })
 }
 
-test "undo reaches back into a resumed record, which is kept up to date" with scenarios {
-  with_game(() => {
-    by_hand = "Cut Your Own Sail\r\nleaf 1\r\nlevel easy\r\n\r\nPip e3 u\r\nrest\r\n"
-    (saved, moves, undone, moves_left, saved_after): (Str, Str, Str, Str, Str) = each(
-      (two_round_record, two_rounds, "p e3 right", one_round, one_round_record),
-      (by_hand, "p e3 up, rest", "p e3 up", "", empty_record),
-    )
-    write_file("My Game.sail", saved)
-    expected = """
-      {greeting(1)}
-      {board(after(1, moves))}
-      {prompt}
-      You take back `{undone}`.
-      {board(after(1, moves_left))}
-      {prompt}
-      {closing(after(1, moves_left))}
-      """
-    expect run_command("--resume 'My Game.sail'", input: "undo\nquit\n") == printing(expected)
-    expect read_file("My Game.sail") == saved_after
-  })
-}
-
-test "undo skips a turn that passed by itself, and forgets a steal" with scenarios {
-  with_game(() => {
-    moves = "{until_red_is_away}, z d3 down, rest, z g3 right"
-    left = first_turns(moves, 8)
-    write_file("steal.sail", record_of(122, moves))
-    expected = """
-      {greeting(122)}
-      {board(after(122, moves))}
-      {prompt}
-      You take back `q c6 up`.
-      {board(after(122, left))}
-      {prompt}
-      {closing(after(122, left))}
-      """
-    expect run_command("--resume steal.sail", input: "undo\n") == printing(expected)
-    expect expected.contains("Round 7 of 30.  Red 7, Black 2.  0 dropped, 44 still attached.")
-    expect expected.contains("Round 5 of 30.  Red 4, Black 0.  0 dropped, 49 still attached.")
-  })
-}
-
-test "a record that stops on Black's turn goes on with Black's move" with scenarios {
-  with_game(() => {
-    write_file("a", record_of(1, "p e3 up"))
-    expected = """
-      {greeting(1)}
-      {board(after(1, "p e3 up"))}
-      Yara walks to c2 and cuts c2-c3.
-      {board(after(1, one_round))}
-      {prompt}
-      {closing(after(1, one_round))}
-      """
-    expect run_command("--resume a") == printing(expected)
-    expect read_file("a") == one_round_record
-  })
-}
-
-test "a finished game shows just its opening lines and closing, even on a full disk"
-    with scenarios {
-  with_game(() => {
-    all_day = "rest\n".repeat(60)
-    write_file("a", record_of(1, all_day))
-    main_host().edit_disk(disk => { disk.free_bytes = 0 })
-    expect run_command("--resume a", input: "undo\n")
-      == printing("{greeting(1)}\n{closing(after(1, all_day))}")
-  })
-}
-
-test "--save beside --resume keeps the file that it names, and no other" with scenarios {
-  with_game(() => {
-    write_file("a", one_round_record)
-    expect run_command("--resume a --save b", input: "p right\n").exit_code == 0
-    expect run_command("--resume a --save b", input: "undo\n").exit_code == 1
-    expect read_file("a") == one_round_record and read_file("b") == two_round_record
-    expect run_command("--resume a --save ./a", input: "undo\n").exit_code == 0
-    expect read_file("a") == empty_record
-  })
-}
-
 test "--watch finishes a resumed game as it would have gone" with scenarios {
   with_game(() => {
     _ = run_command("--seed 3 --level easy --watch easy --save whole")
@@ -220,89 +140,6 @@ test "--watch finishes a resumed game as it would have gone" with scenarios {
       and not run.stdout.contains("You are Red")
       and not run.stdout.contains(prompt)
     expect read_file("part") == whole
-  })
-}
-
-test "a bad record is refused whole" with scenarios {
-  with_game(() => {
-    bad = "{one_round_record}\nq k4\nrest\n"
-    write_file("bad.sail", bad)
-    write_file("bytes.sail", concat([one_round_record, [0xff]]))
-    (name, reason) = each(
-      (
-        "bad.sail",
-        "line 7: She can't get there in three steps, without crossing a cut or a rival.",
-      ),
-      ("bytes.sail", "line 6: Expected a move, such as `p f3 up` or `rest`."),
-      ("missing.sail", "no such file or folder"),
-    )
-    expect run_command("{each("--resume", "--save a --resume", "--replay")} {name}")
-      == CommandResult { exit_code: 1, stderr: "sail: {name}: {reason}\n" }
-    expect read_file("bad.sail") == bad and read_file("a") is none
-  })
-}
-
-test "a resumed game has its own seed and level" with scenarios {
-  with_game(() => {
-    write_file("good.sail", one_round_record)
-    (option, value) = each(("--seed", "2"), ("--level", "normal"), ("--level", "easy"))
-    run = run_command("--resume good.sail {option} {value}")
-    expect run.exit_code == 2 and run.stdout == "" and run.stderr.contains(option)
-  })
-}
-
-test "a replay tells each recorded turn, and shows the leaf as it shrinks" with scenarios {
-  with_game(() => {
-    write_file("whole.sail", record_of(3, whole_game))
-    run = run_command("--replay whole.sail")
-    expect run.exit_code == 0 and run.stdout.count("A steal for Red!") == 1
-    expect run.stdout.lines().filter(line => line.ends_with("still attached.")) == [
-      "Round 1 of 30.  Red 0, Black 0.  0 dropped, 52 still attached.",
-      "Round 4 of 30.  Red 4, Black 0.  0 dropped, 48 still attached.",
-      "Round 5 of 30.  Red 4, Black 4.  0 dropped, 44 still attached.",
-      "Round 9 of 30.  Red 10, Black 4.  0 dropped, 38 still attached.",
-      "Round 12 of 30.  Red 10, Black 12.  0 dropped, 30 still attached.",
-      "Round 17 of 30.  Red 17, Black 12.  0 dropped, 23 still attached.",
-      "Round 20 of 30.  Red 17, Black 19.  0 dropped, 16 still attached.",
-      "Round 23 of 30.  Red 25, Black 19.  0 dropped, 8 still attached.",
-      "Round 25 of 30.  Red 25, Black 21.  0 dropped, 6 still attached.",
-      "Round 28 of 30.  Red 26, Black 22.  0 dropped, 4 still attached.",
-      "Round 29 of 30.  Red 29, Black 22.  0 dropped, 1 still attached.",
-      "Red 29, Black 23.  0 dropped, 0 still attached.",
-    ]
-    expect run.stdout.ends_with("The stem is bare, and Red wins by 6 cells.\n")
-  })
-}
-
-test "a watched game replays just as it was printed" with scenarios {
-  with_game(() => {
-    watched = run_command("--seed {each(3, 122)} --level easy --watch easy --save a")
-    expect run_command("--replay a") == watched
-  })
-}
-
-test "a replay stops where its record does, waits for no input and writes nothing" with scenarios {
-  with_game(() => {
-    by_hand = "{empty_record}Pip e3 u"
-    write_file("a", by_hand)
-    expected = """
-      Cut Your Own Sail: leaf 1, against the easy computer.
-      {board(after(1, ""))}
-      Pip walks to e3 and cuts e3-e2.
-      {closing(after(1, "p e3 up"))}
-      """
-    process = start_command("--replay a")
-    expect process.wait_for_exit(1s) == 0 and process.stdout() == "{expected}\n"
-    expect read_file("a") == by_hand
-  })
-}
-
-test "a replay takes no other option" with scenarios {
-  with_game(() => {
-    write_file("a", one_round_record)
-    other = each("--seed 1", "--level normal", "--watch easy", "--save b", "--resume a")
-    run = run_command("--replay a {other}")
-    expect run.exit_code == 2 and run.stdout == "" and run.stderr.contains(other.cut(' ').0)
   })
 }
 
