@@ -3,6 +3,8 @@
 import server/scenarios { becomes_true, run_command, start_command }
 import ./scenes/setup { after, board, closing, greeting, one_round, printing, prompt }
 
+const help: Str = embed "help.txt"
+
 pub fn with_game(scene: fn()) { scenarios.run(main, autostart: false, scene) }
 
 test "each line is answered before the next is typed" with scenarios {
@@ -22,6 +24,43 @@ test "a player who only rests loses, the same way each time" with scenarios {
     first = run_command("--seed 5 --level easy", input: "rest\n".repeat(30))
     expect first.exit_code == 0 and first.stdout.contains("Black wins by")
     expect run_command("--seed 5 --level easy", input: "rest\r\n".repeat(30)) == first
+  })
+}
+
+test "help, mistakes and refused moves each get their answer, and cost no turn" with scenarios {
+  with_game(() => {
+    input = "help\ndance\np\np m1\nz c3\np d4\np i4\np e1 up\np e4 left\n\np e4\n"
+    expected = """
+      {greeting(1, :normal)}
+      {board(after(1, ""))}
+      {prompt}
+      {help.trim_end()}
+      {prompt}
+      Begin with an ant, as in `p f3 up`, or type `help`.
+      {prompt}
+      Say where she walks or bites, as in `p f3 up`. To leave, type `quit`.
+      {prompt}
+      Give a square from a1 to l7, then a side: up, down, left or right.
+      {prompt}
+      She isn't one of yours. Your ants are P and Q.
+      {prompt}
+      Another ant is standing there.
+      {prompt}
+      She can't get there in three steps, without crossing a cut or a rival.
+      {prompt}
+      There's nothing to bite on that side.
+      {prompt}
+      The stem itself is too tough to bite.
+      {prompt}
+      {board(after(1, ""))}
+      {prompt}
+      Pip waits at e4.
+      Yara walks to c2 and cuts c2-c3.
+      {board(after(1, "p e4, y c2 down"))}
+      {prompt}
+      {closing(after(1, "p e4, y c2 down"))}
+      """
+    expect run_command("--seed 1", input: input) == printing(expected)
   })
 }
 

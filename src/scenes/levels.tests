@@ -3,7 +3,7 @@ import server/scenarios { read_file, run_command, write_file }
 import ../computer { Level }
 import ../main { with_game }
 import ../session { Session }
-import ./setup { after, board, closing, greeting, printing, prompt, record_of }
+import ./setup { after, board, closing, first_turns, greeting, printing, prompt, record_of }
 
 const ragged_game = """
   p e7 left, y d7 up, p e7 up, z d3 down, q b3 down, z c3 left
@@ -43,6 +43,32 @@ test "--watch sets Red's level" with scenarios {
     var expected = Session(0, :easy, :normal)
     opening = expected.play_computer() + expected.play_computer() + expected.play_computer()
     expect run_command("--seed 0 --level easy --watch normal").stdout.contains(opening.join("\n"))
+  })
+}
+
+test "the hard level gives a hint, and answers two moves" with scenarios {
+  set_time_limit(120s)  // The hard level is slow in a test build.
+  with_game(() => {
+    moves = "p f4 left, z c6 up, rest, y b5 down"
+    expected = """
+      {greeting(0, :hard)}
+      {board(after(0, ""))}
+      {prompt}
+      You could play `p d6 up`:
+        Pip walks to d6 and gnaws the vein at d6-d5 (1 bite to go).
+      {prompt}
+      Pip walks to f4 and gnaws the vein at f4-e4 (2 bites to go).
+      Zed walks to c6 and cuts c6-c5.
+      {board(after(0, first_turns(moves, 2)))}
+      {prompt}
+      Red rests.
+      Yara walks to b5 and cuts b5-b6.
+      {board(after(0, moves))}
+      {prompt}
+      {closing(after(0, moves))}
+      """
+    expect run_command("--seed 0 --level hard", input: "hint\np f4 left\nrest\n")
+      == printing(expected)
   })
 }
 

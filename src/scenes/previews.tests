@@ -1,8 +1,14 @@
 // What `try` and `hint` say of a move.
-import server/scenarios { read_file, start_command, write_file }
+import server/scenarios { read_file, run_command, start_command, write_file }
 import ../main { with_game }
 import ../record
-import ./setup { closing, prompt, record_of, reply }
+import ./setup { after, board, closing, greeting, printing, prompt, record_of, reply }
+
+const about_to_fall = """
+  p d3 left, z c3 down, p c2 right, z c4 down, q d5 left, z e5 left
+  q e6 up, y d6 right, q e6 right, z e5 up, q e7 up, y d5 down
+  q d6 down, z e5 right, q d6 left, y d5 up, q c4 down, rest
+  """
 
 const about_to_lose = """
   p e2 down, y d2 right, p e1 left, y d3 down, p f2 right, z c3 down
@@ -41,6 +47,34 @@ const about_to_draw = """
   p f5 up, y f4 left, rest, y f4 left, rest, y f4 left
   p d4 up, z e4 up
   """
+
+test "`try` foretells a fall, after which the ant can't be moved" with scenarios {
+  with_game(() => {
+    write_file("heavy.sail", record_of(81, about_to_fall))
+    fallen = after(81, "{about_to_fall}, q c5 left, z f6 up")
+    expected = """
+      {greeting(81)}
+      {board(after(81, about_to_fall))}
+      {prompt}
+      If you do that:
+        Quill walks to c5 and cuts c5-b5.
+          Too heavy! A piece of 5 cells drops to the ground, with Quill on it.
+        Zed is back on the stem, at e4.
+      {prompt}
+      Quill walks to c5 and cuts c5-b5.
+        Too heavy! A piece of 5 cells drops to the ground, with Quill on it.
+      Zed is back on the stem, at e4.
+      Zed walks to f6 and gnaws the vein at f6-f5 (1 bite to go).
+      {board(fallen)}
+      {prompt}
+      She isn't back on the leaf yet.
+      {prompt}
+      {closing(fallen)}
+      """
+    expect run_command("--resume heavy.sail", input: "try q c5 left\nq c5 left\nq a4\n")
+      == printing(expected)
+  })
+}
 
 test "`try` says that a move loses the game, which is told as usual when it's played"
     with scenarios {

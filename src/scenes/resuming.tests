@@ -86,6 +86,34 @@ test "--save beside --resume keeps the file that it names, and no other" with sc
   })
 }
 
+test "a game that goes on under a new name can't be saved to the old one, and resumes from the new"
+    with scenarios {
+  with_game(() => {
+    write_file("monday.sail", one_round_record)
+    reached = after(1, two_rounds)
+    input = "p e3 right\nsave monday.sail\nsave ./try.sail\n"
+    expected = """
+      {greeting(1)}
+      {board(after(1, one_round))}
+      {prompt}
+      Pip, at e3, cuts e3-f3.
+      Zed walks to b3 and cuts b3-b2.
+      {board(reached)}
+      {prompt}
+      monday.sail is already there. Choose another name.
+      {prompt}
+      Saved to ./try.sail.
+      {prompt}
+      {closing(reached)}
+      """
+    expect run_command("--resume monday.sail --save try.sail", input: input) == printing(expected)
+    expect read_file("monday.sail") == one_round_record
+      and read_file("try.sail") == two_round_record
+    expect run_command("--resume try.sail")
+      == printing("{greeting(1)}\n{board(reached)}\n{prompt}\n{closing(reached)}")
+  })
+}
+
 test "a resumed game has its own seed and level" with scenarios {
   with_game(() => {
     write_file("good.sail", one_round_record)
@@ -100,12 +128,17 @@ test "a bad record is refused whole" with scenarios {
     bad = "{one_round_record}\nq k4\nrest\n"
     write_file("bad.sail", bad)
     write_file("bytes.sail", concat([one_round_record, [0xff]]))
+    write_file("short.sail", "Cut Your Own Sail\nleaf 1\n")
     (name, reason) = each(
       (
         "bad.sail",
         "line 7: She can't get there in three steps, without crossing a cut or a rival.",
       ),
       ("bytes.sail", "line 6: Expected a move, such as `p f3 up` or `rest`."),
+      (
+        "short.sail",
+        "line 3: Expected `level hasty`, `level easy`, `level normal` or `level hard`.",
+      ),
       ("missing.sail", "no such file or folder"),
     )
     expect run_command("{each("--resume", "--save a --resume", "--replay")} {name}")

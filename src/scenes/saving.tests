@@ -89,7 +89,7 @@ test "there's no game if --save can't begin" with scenarios {
       ("nowhere/a", "Couldn't save to nowhere/a."),
       ("list.txt/a", "Couldn't save to list.txt/a."),
     )
-    expect run_command("--save {name}")
+    expect run_command("{each("", "--seed 1")} --save {name}")
       == CommandResult { exit_code: 1, stderr: "sail: {reason}\n" }
     expect read_file("list.txt") == "eggs\n"
   })
