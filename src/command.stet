@@ -1,4 +1,4 @@
-// Reads what the player types.
+// Reads what the player types, apart from `save`, which is in typed_save.stet.
 import unicode
 import ./ants { Ant }
 import ./game { Action, Game, Move, Refusal }
@@ -28,23 +28,6 @@ pub fn parse(line: Str) -> Command {
     ["try", ..] => :preview(parse_order(words[1..]))
     else => :play(parse_order(words))
   }
-}
-
-// Returns the name in a `save` line, which is empty if it was left out. Saving is no Command, since
-// it needs files, and a session has none.
-pub fn name_to_save(line: Str) -> Str? {
-  word = try unicode.words(line).first()
-  if word.lower_ascii() != "save" { return none }
-  unquoted(unicode.trim(unicode.trim(line).trim_prefix(word)))
-}
-
-// Drops one pair of quotes, if they're around the whole name.
-fn unquoted(name: Str) -> Str {
-  for quote in ["\"", "'"] {
-    if name.strip_prefix(quote)?.strip_suffix(quote) is some(inside) { return inside }
-  }
-
-  name
 }
 
 fn parse_order(words: [Str]) -> Order {

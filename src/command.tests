@@ -22,33 +22,6 @@ test parse {
   "try rest" => :preview(:rest)
 }
 
-test name_to_save {
-  "save a.sail"              => "a.sail"
-  " SAVE\t My  Game.sail \r" => "My  Game.sail"
-  "save\u{a0}save"           => "save"
-  "save "                    => ""
-  "saves a"                  => none
-  "try save a"               => none
-  ""                         => none
-}
-
-test "only a matching pair of quotes around the whole name is dropped" {
-  (typed, name) = each(
-    (`" a "`, " a "),
-    (`"'a'"`, "'a'"),
-    (`"a" "b"`, `a" "b`),
-    ("''", ""),
-    (`"""`, `"`),
-    ("'", "'"),
-    (`"`, `"`),
-    (`"a'`, `"a'`),
-    (`a"`, `a"`),
-    (`"a"b`, `"a"b`),
-    (`~/"a"`, `~/"a"`),
-  )
-  expect name_to_save("save {typed} ") == name
-}
-
 test "anything else is a mistake" {
   expect parse(each("f3 up", "try", "rest now", "é", "pi f3")) fails :unknown
   expect parse("q") fails :no_order

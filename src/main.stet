@@ -2,11 +2,11 @@ import cli
 import io
 import system
 import terminal
-import ./command
 import ./computer { Level }
 import ./keeper { File, Keeper, Trouble }
 import ./paint
 import ./session { Session }
+import ./typed_save
 
 // Cut Your Own Sail: a cutting game for leafcutter ants. Type `help` in the game for its rules.
 // There, `undo` takes back a move, and `save FILE` keeps the game.
@@ -43,23 +43,6 @@ fn print_lines(lines: [Text]) {
   }
 }
 
-// Carries out a `save` line, and returns its answer. The player may name any file.
-fn save(edit saves: Keeper, name: Str, sitting: Session) -> Text {
-  if name.is_empty() { return "Say where, as in `save monday.sail`." }
-  path = path_of(name) else return Trouble.unsaved(name).message()
-  saves.save(File { name, path }, sitting) catch e { return e.message() }
-  "Saved to {name}."
-}
-
-// The file that a typed name stands for. It's none if that begins with `~/`, and there's no home.
-fn path_of(name: Str) -> Path? {
-  // A Path spells stray bytes with some rare characters, so a name that has those is escaped.
-  escaped = system.decode_file_name(name)
-  in_home = escaped.strip_prefix("~/") else return system.any_path(escaped)
-  home = try Env.get("HOME")
-  if home == "" { none } else { system.any_path("{home}/{in_home}") }
-}
-
 fn keep_up(edit saves: Keeper, sitting: Session) {
   saves.update(sitting) catch e { Console.print(e.message()) }
 }
@@ -71,6 +54,14 @@ fn keep_up_quietly(edit saves: Keeper, sitting: Session) {
   }
 }
 
+fn answer(typed: [u8], edit sitting: Session, edit saves: Keeper) {
+  if typed_save.answer(typed, edit saves, sitting) is some(outcome) {
+    Console.print(outcome)  // It gets no color, since a file's name may look like an ant.
+  } else {
+    print_lines(sitting.answer(typed.utf8_lossy()))
+  }
+}
+
 fn play(edit sitting: Session, edit saves: Keeper) {
   var input = io.stdin()
   if not sitting.is_over() { print_lines(sitting.board()) }
@@ -79,12 +70,7 @@ fn play(edit sitting: Session, edit saves: Keeper) {
       keep_up(edit saves, sitting)
       Console.print("Your move, such as `p f3 up`, or `hint` or `help`:")
       typed = input.read_line() else break
-      line = typed.utf8_lossy()
-      match command.name_to_save(line) {
-        none => print_lines(sitting.answer(line))
-        some(name) if typed.utf8() is not none => Console.print(save(edit saves, name, sitting))
-        else => Console.print("That name isn't valid UTF-8. Choose another name.")
-      }
+      answer(typed, edit sitting, edit saves)
     } else {
       print_lines(sitting.play_computer())
       if sitting.is_watched() { keep_up_quietly(edit saves, sitting) }

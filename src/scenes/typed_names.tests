@@ -55,6 +55,13 @@ test "a save goes to a file with just the bytes of the typed name, or to none" w
   })
 }
 
+test "a name that looks like an ant isn't colored like one" with scenarios {
+  with_game(() => {
+    expect run_command("", input: "save (P)\nquit\n", has_terminal: true).stdout
+      .contains("Saved to (P).")
+  })
+}
+
 test "a name in quotes is the same file as on the command line" with scenarios {
   with_game(() => {
     run = run_command("--seed 1 --level easy", input: "save \"my game\"\np e3 up\nsave 'my game'\n")
