@@ -43,14 +43,10 @@ fn print_lines(lines: [Text]) {
   }
 }
 
-fn keep_up(edit saves: Keeper, sitting: Session) {
-  saves.update(sitting) catch e { Console.print(e.message()) }
-}
-
-// A write that fails between turns isn't reported, since the next turn or the closing tries again.
-fn keep_up_quietly(edit saves: Keeper, sitting: Session) {
-  saves.update(sitting) catch e {
-    if e is :changed(_) { Console.print(e.message()) }
+// Brings the kept file up to date. If something else has changed it, that's always reported.
+fn keep_up(edit saves: Keeper, sitting: Session, reports_failure: Bool = true) {
+  saves.update(sitting) catch trouble {
+    if reports_failure or trouble is :changed(_) { Console.print(trouble.message()) }
   }
 }
 
@@ -73,7 +69,9 @@ fn play(edit sitting: Session, edit saves: Keeper) {
       answer(typed, edit sitting, edit saves)
     } else {
       print_lines(sitting.play_computer())
-      if sitting.is_watched() { keep_up_quietly(edit saves, sitting) }
+
+      // A failed write isn't worth reporting here, since the next turn or the closing tries again.
+      if sitting.is_watched() { keep_up(edit saves, sitting, reports_failure: false) }
     }
   }
 
@@ -114,7 +112,7 @@ fn main() -> u8 {
   var saves = Keeper()
   var sitting = sit_down(options, edit saves) catch e { return refuse(e.message()) }
   Console.print(sitting.title())
-  if options.watch is none {
+  if not sitting.is_watched() {
     Console.print("You are Red, (P) and (Q). Stand on a piece of up to 4 cells, and cut it free.")
   }
 

@@ -48,7 +48,7 @@ pub fn Session.is_over(self) -> Bool { @has_quit or @story.game.is_over() }
 
 pub fn Session.is_watched(self) -> Bool { @stand_in is not none }
 
-pub fn Session.awaits_player(self) -> Bool { @stand_in is none and is_red_to_move(@story.game) }
+pub fn Session.awaits_player(self) -> Bool { not @is_watched() and is_red_to_move(@story.game) }
 
 // Red's turn passes by itself while both its ants are away.
 fn is_red_to_move(game: Game) -> Bool { game.mover() == :red and game.has_ant_on_leaf(:red) }
