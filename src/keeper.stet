@@ -14,6 +14,7 @@ pub type Trouble =
   | unsaved(name: Text)
   | changed(name: Text)
   | unreadable(reason: Text)
+  | bad_record(name: Text, line: record.BadLine)
 
 pub fn Trouble.message(self) -> Text {
   match self {
@@ -21,6 +22,7 @@ pub fn Trouble.message(self) -> Text {
     :unsaved(name) => "Couldn't save to {name}."
     :changed(name) => "{name} was changed by something else, so it's no longer kept."
     :unreadable(reason) => reason
+    :bad_record(name, line) => "{name}: {line.message()}"
   }
 }
 
@@ -31,21 +33,25 @@ fn read(file: File) -> List<u8> {
 }
 
 fn parse(file: File, contents: [u8], stand_in: Level?) -> Session {
-  record.read(contents.utf8_lossy(), stand_in) catch bad {
-    fail Trouble.unreadable("{file.name}: {bad.message()}")
+  record.read(contents.utf8_lossy(), stand_in) catch line {
+    fail Trouble.bad_record(file.name, line)
   }
 }
 
 data Kept { file: File, known: Known }
 
-// What this game last read or wrote in a file.
+// What this game knows of a file, so that it can tell its own bytes from another's.
 data Known {
-  contents: List<u8>?,            // It's none for a pipe, which holds nothing once it's been read.
+  contents: Contents,
   unconfirmed: List<u8>? = none,  // A write that may have happened, until the file can be read.
 }
 
+// What it last read or wrote there. A pipe holds nothing once it's been read.
+type Contents = bytes(List<u8>) | drained_pipe
+
 spec fn is_known(known: Known, bytes: List<u8>?) -> Bool {
-  bytes is none or bytes == known.contents or bytes == known.unconfirmed
+  found = bytes else return true
+  known.contents == :bytes(found) or known.unconfirmed == found
 }
 
 pub type Keeper { kept: Kept? }
@@ -58,7 +64,11 @@ pub fn Keeper.resume(edit self, file: File, stand_in: Level?) -> Session {
   is_pipe = is_special(file.path) catch e { fail Trouble.unreadable(e.unquoted()) }
   contents = read(file)
   sitting = parse(file, contents, stand_in)
-  @kept = Kept { file, known: Known { contents: if is_pipe { none } else { contents } } }
+  @kept = Kept {
+    file,
+    known: Known { contents: if is_pipe { :drained_pipe } else { :bytes(contents) } },
+  }
+
   sitting
 }
 
@@ -101,7 +111,7 @@ pub fn Keeper.save(edit self, file: File, sitting: Session) {
     fail if e.reason is :exists { Trouble.taken(file.name) } else { @give_up(file.name, e) }
   }
 
-  @kept = Kept { file, known: Known { contents: copy text.bytes } }
+  @kept = Kept { file, known: Known { contents: :bytes(copy text.bytes) } }
 }
 
 pub fn Keeper.update(edit self, sitting: Session) {
@@ -135,12 +145,12 @@ fn overwrite(path: Path, edit known: Known, text: Str) {
   }
 
   // What something else wrote never comes to count as this game's own.
-  claim every bytes in [known.contents, known.unconfirmed] {
-    is_known(old known, bytes) or (bytes is some(written) and written == text.bytes)
+  claim every bytes: List<u8> {
+    if is_known(known, bytes) { is_known(old known, bytes) or bytes == text.bytes }
   }
 
   claim if succeeds {
-    known.contents is some(written) and written == text.bytes and known.unconfirmed is none
+    known.contents is :bytes(written) and written == text.bytes and known.unconfirmed is none
   }
 
   // It succeeds only if it wrote the text, or found it there.
@@ -160,20 +170,22 @@ fn overwrite(path: Path, edit known: Known, text: Str) {
     fail e
   }
 
-  known = Known { contents: copy text.bytes }
+  known = Known { contents: :bytes(copy text.bytes) }
 }
 
 // Reads the file, and fails with `changed` unless it's missing or holds what this game left there.
+// If it succeeds, it also updates `known`, since it has seen whether an unconfirmed write happened.
 fn recognize(path: Path, edit known: Known) -> file_changes.Snapshot {
-  // A record may have come from a pipe, and reading that again would wait forever.
+  // Reading a pipe again would wait forever. It's no change, though, if the record came from one.
   if is_special(path) {
-    fail io.error(path, if known.contents is none { :not_file } else { :changed })
+    fail io.error(path, if known.contents is :drained_pipe { :not_file } else { :changed })
   }
 
   seen = file_changes.snapshot(path)
   if seen.bytes is some(found) {
-    if found != known.contents and found != known.unconfirmed { fail io.error(path, :changed) }
-    known.contents = found
+    contents = Contents.bytes(found)
+    if contents != known.contents and found != known.unconfirmed { fail io.error(path, :changed) }
+    known.contents = contents
   }
 
   known.unconfirmed = none
@@ -190,6 +202,9 @@ fn is_link_to_missing(link: Path, missing: Path) -> Bool {
   is_same_place(one, other) catch io.Error { reason: :not_folder, .. } { false }
 }
 
+// Paths have no `==`, and `is_same_file` needs a file to look at. `is_within` doesn't, but it's
+// also true of a path that lies below the other, such as a/b and a. Asking both ways rules that
+// out.
 fn is_same_place(one: Path, other: Path) -> Bool {
   io.is_within(one, other) and io.is_within(other, one)
 }
