@@ -91,27 +91,51 @@ pub fn Keeper.save(edit self, file: File, sitting: Session) {
   claim if succeeds {
     io.save_new(file.path, record.write(sitting)) returned _
       or overwrite(file.path, _, record.write(sitting)) returned _
+      or remake_behind(file.path, _, record.write(sitting)) returned _
   }
 
   text = record.write(sitting)
-  {
-    // `is_same_file` needs a file to look at, so a kept one that's missing is made again first.
-    if edit @kept is some(kept) and is_link_to_missing(file.path, kept.file.path) {
-      overwrite(kept.file.path, edit kept.known, text)
-    }
-
-    if not io.exists(file.path) {
-      io.save_new(file.path, text)  // This fails if someone takes the name meanwhile.
-    } else if edit @kept is some(kept) and io.is_same_file(kept.file.path, file.path) {
-      overwrite(file.path, edit kept.known, text)
-    } else {
-      fail io.error(file.path, :exists)
-    }
-  } catch e {
-    fail if e.reason is :exists { Trouble.taken(file.name) } else { @give_up(file.name, e) }
+  @write(file.path, @target_at(file.path), text) catch e {
+    fail if e.reason is :exists { Trouble.taken(file.name) } else { @handle_failure(file.name, e) }
   }
 
   @kept = Kept { file, known: Known { contents: :bytes(copy text.bytes) } }
+}
+
+// What a name that's given to `save` turns out to be.
+type Target = free_name | kept_file | link_to_missing_kept_file | other_file
+
+fn Keeper.target_at(self, path: Path) -> Target {
+  if not io.exists(path) { return :free_name }
+  kept = @kept else return :other_file
+  if is_link_to_missing(path, kept.file.path) { return :link_to_missing_kept_file }
+  if io.is_same_file(kept.file.path, path) { :kept_file } else { :other_file }
+}
+
+fn Keeper.write(edit self, path: Path, target: Target, text: Str) {
+  match target {
+    :free_name => io.save_new(path, text)  // This fails if someone takes the name meanwhile.
+    :other_file => fail io.error(path, :exists)
+    :kept_file => {
+      edit kept = @kept else panic("no file is kept")
+      overwrite(path, edit kept.known, text)
+    }
+    :link_to_missing_kept_file => {
+      edit kept = @kept else panic("no file is kept")
+      remake_behind(path, edit kept, text)
+    }
+  }
+}
+
+// Makes a missing kept file again, by its own path, since a link can't be shown to lead to the same
+// file until that's there.
+fn remake_behind(link: Path, edit kept: Kept, text: Str) {
+  // It succeeds only if the link is found to lead to the kept file, after that has the text.
+  claim before io.is_same_file(_, _) { overwrite((old kept).file.path, _, text) returned _ }
+  claim if succeeds { io.is_same_file((old kept).file.path, link) returned true }
+
+  overwrite(kept.file.path, edit kept.known, text)
+  if not io.is_same_file(kept.file.path, link) { fail io.error(link, :exists) }
 }
 
 pub fn Keeper.update(edit self, sitting: Session) {
@@ -124,12 +148,12 @@ pub fn Keeper.update(edit self, sitting: Session) {
 
   edit kept = @kept else return
   overwrite(kept.file.path, edit kept.known, record.write(sitting)) catch e {
-    fail @give_up(kept.file.name, e)
+    fail @handle_failure(kept.file.name, e)
   }
 }
 
-// Ends a save that has failed. If something else has changed the kept file, it's no longer kept.
-fn Keeper.give_up(edit self, name: Str, error: io.Error) -> Trouble {
+// Says why a write has failed. The kept file stays kept, unless something else has changed it.
+fn Keeper.handle_failure(edit self, name: Str, error: io.Error) -> Trouble {
   if error.reason is :changed and @kept.take() is some(kept) { return :changed(kept.file.name) }
   :unsaved(name)
 }
