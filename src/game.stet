@@ -393,6 +393,13 @@ pub fn Game.after(self, move: Move) -> Game {
   next
 }
 
+// One of the mover's ants has fallen between these two positions.
+pub fn drops_own_ant(before: Game, after: Game) -> Bool {
+  before.mover()
+    .members()
+    .any(ant => before.place(ant) is :on(_) and after.place(ant) is :fallen(_))
+}
+
 // The biter comes first and then her teammate, since the first rider gets an odd cell.
 table pecking_order(biter: Ant) -> [Ant; 4] {
   :pip   => [:pip, :quill, :yara, :zed]
