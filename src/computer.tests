@@ -1,8 +1,11 @@
-import ./game { Turn }
+import ./ants { Team }
+import ./game { Turn, drops_own_ant, strength }
 import ./growth
 import ./helpers {
   around_stem, four_cells, move, nine_cells, played, random_position, random_positions,
 }
+import ./outlook
+import ./plans
 
 fn reply(game: Game, level: Level) -> Game { game.after(choose(game, level)) }
 
@@ -119,7 +122,8 @@ fn can_be_lost(game: Game, team: Team) -> Bool {
 // How well the mover seems to stand after the best of these moves, without looking ahead.
 fn prospects(game: Game, moves: [Move]) -> F64 {
   pieces = plans.find(game.leaf, 2 * strength)
-  worths =
-    moves.map(move => outlook.worth(game.after(move), game.mover(), pieces, Level.normal.wariness))
+  worths = moves.map(
+    move => outlook.worth(game.after(move), game.mover(), pieces, search.Skill.normal.wariness)
+  )
   worths.max_by(worth => worth) else panic("no moves")
 }
