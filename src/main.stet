@@ -51,6 +51,8 @@ fn keep_up(edit saves: Keeper, sitting: Session, reports_failure: Bool = true) {
 }
 
 fn answer(typed: [u8], edit sitting: Session, edit saves: Keeper) {
+  proved require not sitting.is_over() and sitting.awaits_player()
+
   if typed_save.answer(typed, edit saves, sitting) is some(outcome) {
     Console.print(outcome)  // It gets no color, since a file's name may look like an ant.
   } else {
