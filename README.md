@@ -1,51 +1,147 @@
 # Cut Your Own Sail
 
-A cutting game for the terminal. Your two leafcutter ants and the computer's two walk a seeded leaf
-and bite through the edges between its cells. Whoever carries more cells home by dusk wins.
+Cut Your Own Sail is a game for the terminal, which you play against the computer. Leafcutter ants
+carry scraps of leaf home like green sails. Your two ants and the computer's two walk over one leaf,
+and bite through the edges between its cells. A piece that comes free goes to the ants standing on
+it, if they can carry it. Whoever carries more cells home by dusk wins.
 
-```
-    a    b    c    d    e    f    g    h    i    j    k    l
- 1      ░·░░░░·░░░░·░░░[Y]░░░·░                                1
-        ░░░░░░░░░░░║░       ░░░
- 2      ░·░░░░·░░░░·░  ░·░░░░·░░░░·░░░(P)░░░·░                 2
-        ░░░░░░░░░░░░░  ░░░       ░░░       ░║░
- 3      ░·░░░░╔════·░░░░·░░░░╔════·░░░░·░░░░║░░░░·░░░░·░       3
-        ░░░░░░║░░░░░░░░░░░░░░║░░░░░░░░░░░░░░║░░░░░░░░░░░
- 4 █████(Q)██[Z]██████████≡≡≡╩≡≡≡≡╦≡≡≡≡·≡≡≡≡╩════╦════·════·░  4
-```
+## The rules
+- You're Red, with the ants Pip and Quill, and you move first. The computer is Black, with Yara and
+  Zed. Every ant starts on the stem.
+- On a turn, one ant walks up to three steps, and may then bite one side of her square. She can't
+  cross a cut, share a square, or pass a rival except on the stem. You may also let the turn pass.
+- An edge takes one bite to cut, a vein takes two, and the thick part of the midrib takes three.
+- A piece comes free when its last link to the stem is cut, no matter who cuts it.
+- Each ant on it can lift four cells. If they can lift it together, they share it evenly, rivals
+  included, and miss two turns carrying it home.
+- If it's too heavy, it drops with them, and they miss six turns climbing back. With nobody on it,
+  it just drops.
+- The game ends with a parade of the sails, when dusk falls after 30 rounds or the stem is bare.
 
-## Running it
+## A first game
+You need the Stet toolchain. In this folder, build the game, and start it at its gentlest level:
 
     stet build
-    tmp/main                        # play a random leaf
-    tmp/main --seed 1 --level easy  # the levels are hasty, easy, normal and hard
-    tmp/main --watch hard           # the computer plays your side too
+    tmp/main --seed 1 --level hasty
 
-Type a move on each line. `p f3 up` walks Pip to f3 and bites that square's upper side, `q b3` only
-walks Quill, `q up` bites where she stands, and `rest` passes. `try p f3 up` shows what a move would
-do. There are also `hint`, `look`, `help` and `quit`. If the move that `try` or `hint` shows would
-itself end the game, it says so, and gives the result. It doesn't look ahead to Black's reply.
+It shows the leaf, and asks for your move:
 
-For a first game, try `--level hasty`, which can't resist cutting something loose. If it can set a
-piece free without dropping one of its own ants, it frees the most cells that it can, whoever gets
-them, and even if nobody does. Among equals, it takes the move that scores most for its own team,
-then Pip before Quill or Yara before Zed, then the square that she bites from, by column and then by
-row, and then the side: up, right, down, left. Otherwise it plays just what `easy` would.
+    Cut Your Own Sail: leaf 1, against the hasty computer.
+    You are Red, (P) and (Q). Stand on a piece of up to 4 cells, and cut it free.
+
+    Round 1 of 30.  Red 0, Black 0.  0 dropped, 54 still attached.
+        a    b    c    d    e    f    g    h    i    j    k    l
+     1      ░·░░░░·░░░░·░░░░·░░░░·░                                1
+            ░░░░░░░░░░░║░░░░░░░░░░░
+     2      ░·░░░░·░░░░║░░░░·░░░░·░░░░·░░░░·░░░░·░                 2
+            ░░░░░░░░░░░║░░░░░░░░░░░░░░║░░░░░░░░░║░
+     3      ░·░░░░╔════╝░░░░·░░░░╔════╝░░░░·░░░░║░░░░·░░░░·░       3
+            ░░░░░░║░░░░░░░░░░░░░░║░░░░░░░░░░░░░░║░░░░░░░░░░░
+     4 █████(Q)██[Z]██[Y]██(P)≡≡≡╩≡≡≡≡╦≡≡≡≡·≡≡≡≡╩════╦════·════·░  4
+            ░░░░░░║░░░░░░░░░░░░░░░░░░░║░░░░░░░░░░░░░░║░░░░░░
+     5      ░·░░░░╚════╗░░░░·░░░░·░░░░╚════╗░░░░·░░░░·░░░░·░       5
+            ░░░░░░░░░░░║░░░░░░░░░░░░░░░░░░░║░░░░░░
+     6      ░·░░░░·░░░░║░░░░·░░░░·░░░░·░░░░·░░░░·░                 6
+            ░░░░░░░░░░░║░░░░░░░░░░░░░░░░
+     7      ░·░░░░·░░░░·░░░░·░░░░·░░░░·░                           7
+        a    b    c    d    e    f    g    h    i    j    k    l
+    (P) Pip on e4                           (Q) Quill on b4
+    [Y] Yara on d4                          [Z] Zed on c4
+    Your move, such as `p f3 up`, or `hint` or `help`:
+
+A square is named by its column and its row, so Pip stands on e4. A cut will show as a gap.
+
+| Mark | What it is |
+|-|-|
+| `░·░` | A cell of the leaf |
+| `███` | The stem |
+| `═` or `║` | A vein, which takes two bites |
+| `≡` | The thick part of the midrib, which takes three |
+| `(P)` and `(Q)` | Your ants |
+| `[Y]` and `[Z]` | The computer's ants |
+
+The last two cells of the top row, e1 and f1, are held by just three edges. Type these lines, one at
+each prompt. The first walks Pip to e1 and bites that square's lower side.
+
+    p e1 down
+    p f1 down
+    p e1 left
+
+Black answers each move, and the leaf is drawn again. The third bite frees the piece while Pip is
+standing on it, so she carries it home:
+
+    Pip walks to e1 and cuts e1-d1.
+      Pip hoists a sail of 2 cells, and sets off home.
+    Zed walks to d6 and gnaws the vein at d6-d5 (1 bite to go).
+
+    Round 4 of 30.  Red 2, Black 0.  0 dropped, 52 still attached.
+        a    b    c    d    e    f    g    h    i    j    k    l
+     1      ░·░░░░·░░░░·░                                          1
+            ░░░░░░░░░░░║░
+     2      ░·░░░░·░░░░║░░░░·░░░░·░░░░·░░░░·░░░░·░                 2
+            ░░░░░░░░░░░║░░░░░░░░░░░░░░║░░░░░░░░░║░
+     3      ░·░░░░╔════╝░░░░·░░░░╔════╝░░░░·░░░░║░░░░·░░░░·░       3
+            ░░░░░░║░░░░░░░░░░░░░░║░░░░░░░░░░░░░░║░░░░░░░░░░░
+     4 █████(Q)███████████████≡≡≡╩≡≡≡≡╦≡≡≡≡·≡≡≡≡╩════╦════·════·░  4
+            ░░░░░░║░░░░░░░░░░░░░░░░░░░║░░░░░░░░░░░░░░║░░░░░░
+     5      ░·░░░░╚════·░░░░·░░░░·░░░░╚════╗░░░░·░░░░·░░░░·░       5
+                      ░░░░░░░░░░░░░░░░░░░░░║░░░░░░
+     6      [Y]░░░·░░░[Z]░░░·░░░░·░░░░·░░░░·░░░░·░                 6
+            ░░░░░░░░░░░║░░░░░░░░░░░░░░░░
+     7      ░·░░░░·░░░░·░░░░·░░░░·░░░░·░                           7
+        a    b    c    d    e    f    g    h    i    j    k    l
+    (P) Pip carrying, back in round 6       (Q) Quill on b4
+    [Y] Yara on b6                          [Z] Zed on d6
+    Your move, such as `p f3 up`, or `hint` or `help`:
+
+You lead by two cells, and can play on with Quill until Pip is back. Two ants on one big piece are
+quickest, but a rival can step aboard for a share, or bite it loose before your second ant is on. An
+ant in a piece's last doorway keeps rivals out.
+
+## Playing
+You can type any of these at the prompt.
+
+| Line | What it does |
+|-|-|
+| `p f3 up` | Pip walks to f3, and bites its upper side. The sides are up, down, left and right. |
+| `q b3` | Quill only walks. |
+| `q up` | Quill bites where she stands. |
+| `rest` | The turn passes. |
+| `try p f3 up` | You see what a move would do, without making it. |
+| `hint` | You see the move that the hard level would make, whatever level you're playing. |
+| `undo` | Your last move is taken back, with every turn since. |
+| `save FILE` | The game is kept in that file, as described below. |
+| `look` | The leaf is drawn again. |
+| `help` | You see the rules and these commands. |
+| `quit` | You leave the game. |
+
+If the move that `try` or `hint` shows would itself end the game, it says so, and gives the result.
+It doesn't look ahead to Black's reply. You can repeat `undo` back to round 1, but it isn't offered
+once the game is over.
+
+The options choose the leaf and the computer's level:
+
+    tmp/main                        # play a random leaf, at the normal level
+    tmp/main --seed 7 --level easy  # the same seed always grows the same leaf
+    tmp/main --watch hard           # the computer plays your side too, at this level
+
+### The levels
+From the weakest to the strongest, the levels are `hasty`, `easy`, `normal` and `hard`.
+
+`hasty` can't resist cutting something loose. If it can set a piece free without dropping one of its
+own ants, it frees the most cells that it can, whoever gets them, and even if nobody does. Among
+equals, it takes the move that scores most for its own team, then Pip before Quill or Yara before
+Zed, then the square that she bites from, by column and then by row, and then the side: up, right,
+down, left. With no such cut, it plays just what `easy` would.
 
 ## Keeping a game
-`undo` takes back your last move and every turn since, and can be repeated back to round 1. It isn't
-offered once the game is over.
-
 `save monday.sail` writes the game's record, and keeps that file up to date until you save to
 another name. It won't replace any other file, and if a write fails, it says so and play goes on.
 If something else changes the kept file, the game leaves it alone, says once that it's no longer
 kept, and goes on. Save to a new name to keep the game again. A watched game's file is brought up
 to date after each turn, so you can stop it at any time and resume it.
 
-The name after `save` is the rest of the line. One pair of `"` or `'` around all of it is dropped,
-as in `save "my game"`, and then a leading `~/` stands for the folder in `HOME`. Any other quote or
-`~` is part of the name, and nothing else is expanded: not `~pip/`, `$HOME`, `*` or a backslash. The
-name has to be valid UTF-8, though one on the command line needn't be.
+These options keep a game from the start, go on with one, or show it again:
 
     tmp/main --save monday.sail                    # keep it from the start, with --watch too
     tmp/main --resume monday.sail                  # play on, and keep that file up to date
@@ -53,8 +149,11 @@ name has to be valid UTF-8, though one on the command line needn't be.
     tmp/main --resume monday.sail --watch hard     # the computer finishes your game
     tmp/main --replay monday.sail                  # show it again, as a watched game
 
-`--resume` takes no `--seed` or `--level`, and `--replay` takes no other option. A record is plain
-text, with three heading lines and then each turn of both sides. Any pass is `rest`.
+`--resume` takes no `--seed` or `--level`, and `--replay` takes no other option.
+
+### The record
+A record is plain text, with three heading lines and then each turn of both sides. Any pass is
+`rest`.
 
     Cut Your Own Sail
     leaf 1
@@ -67,18 +166,11 @@ Its moves are played as written. One with a bad heading or a move that isn't all
 whole, with the number of its first bad line. The exit code is 1 for that, for a record that can't
 be read and for a `--save` that can't begin, and 2 for a wrong option.
 
-## The rules
-- You're Red, and move first. On a turn, one ant walks up to three steps and may then bite once.
-  She can't cross a cut, share a square, or pass a rival except on the stem.
-- An edge takes one bite, a vein (`═` or `║`) two, and the thick part of the midrib (`≡`) three.
-- A piece comes free when its last link to the stem is cut, no matter who cuts it.
-- Each ant on it can lift four cells. If they can lift it together, they share it evenly, rivals
-  included, and miss two turns carrying it home.
-- If it's too heavy, it drops with them, and they miss six turns. With no rider, it just drops.
-- The game ends after 30 rounds, or when the stem is bare, with a parade of the sails.
-
-Two ants on one big piece are quickest, but a rival can step aboard for a share, or bite it loose
-before your second ant is on. An ant in a piece's last doorway keeps rivals out.
+### Typed names
+The name after `save` is the rest of the line. One pair of `"` or `'` around all of it is dropped,
+as in `save "my game"`, and then a leading `~/` stands for the folder in `HOME`. Any other quote or
+`~` is part of the name, and nothing else is expanded: not `~pip/`, `$HOME`, `*` or a backslash. The
+name has to be valid UTF-8, though one on the command line needn't be.
 
 ## What's proved
 These hold for every leaf and every move.

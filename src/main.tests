@@ -19,6 +19,19 @@ test "each line is answered before the next is typed" with scenarios {
   })
 }
 
+test "the first game in README.md carries a sail home" with scenarios {
+  with_game(() => {
+    run = run_command("--seed 1 --level hasty", input: "p e1 down\np f1 down\np e1 left\n")
+    expect run.stdout.contains("""
+      Pip walks to e1 and cuts e1-d1.
+        Pip hoists a sail of 2 cells, and sets off home.
+      Zed walks to d6 and gnaws the vein at d6-d5 (1 bite to go).
+
+      Round 4 of 30.  Red 2, Black 0.  0 dropped, 52 still attached.
+      """)
+  })
+}
+
 test "a player who only rests loses, the same way each time" with scenarios {
   with_game(() => {
     first = run_command("--seed 5 --level easy", input: "rest\n".repeat(30))
