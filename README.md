@@ -172,8 +172,13 @@ as in `save "my game"`, and then a leading `~/` stands for the folder in `HOME`.
 `~` is part of the name, and nothing else is expanded: not `~pip/`, `$HOME`, `*` or a backslash. The
 name has to be valid UTF-8, though one on the command line needn't be.
 
-## What's proved
-These hold for every leaf and every move.
+## What's proved, and what's only tested
+What's proved holds for every leaf and every move, and `stet prove --thorough` checks it. What's only
+tested has been tried on examples or on random games, by `stet test --thorough --scripts`. A module's
+tests are beside it in src/, and those of whole runs are in src/main.tests and src/scenes/.
+
+### Cells and pieces
+These are proved:
 - Every cell is attached, carried home or dropped, and is in just one of those counts. Its fate is
   decided once, and the counts always add up to the same total.
 - A cell comes free exactly when no path of uncut edges leads from it to the stem any more. A bite
@@ -183,36 +188,96 @@ These hold for every leaf and every move.
 - No ant ever carries more than four cells. Shares differ by one cell at most. Nobody gets more than
   the biter if she's on the piece, or than her teammate if only the teammate is. A team's score
   grows by just what its own ants carry.
-- A rider misses two of her team's turns if she carries, and six if she falls. Nothing that happens
-  meanwhile changes that, and she comes back to the farthest free square of the stem.
+
+These are only tested:
+- The other odd cells of a shared piece go to the right ants. That's tried for every set of riders,
+  every biter and every size up to 17.
+- A grown leaf has the right shape and veins.
+
+### Turns
+These are proved:
 - Until the game is over, a move is allowed exactly when it's a rest, or a walk and a bite that keep
   to the rules above. A refused move changes nothing. No ant stands on thin air or on another ant.
+- An ant misses two of her team's turns if she carries, and six if she falls. Nothing that happens
+  meanwhile changes that, and she comes back to the free square of the stem that's farthest into the
+  leaf.
 - A game starts in round 1, with every ant on the stem. It's over exactly when 30 rounds have been
   played or the stem is bare, so none has more than 60 moves. Until then there's always a move.
+- You never move for Black. Unless you're watching, the computer takes Red's turn only while both
+  your ants are away.
+
+These are only tested:
+- A seed repeats its game.
+- The right team is named as the winner.
+
+### The computer
+These are proved:
 - The move that the computer plays is always allowed, and never drops one of its own ants.
 - Of the cuts that it judges safe, `hasty` picks the one that frees the most cells, with ties broken
-  as above. It's only tested that it judges every cut safe unless one of its own ants would fall,
-  and that with no safe cut it plays as `easy` does.
+  as above.
+
+These are only tested:
+- `hasty` judges every cut safe unless one of its own ants would fall, and with no safe cut it plays
+  as `easy` does.
+- The computer considers every move and takes steals, each side plays at its chosen level, and a
+  hint is the hard level's move.
+- In random games, it counts on just the walks that the rules allow, and the normal level doesn't
+  wait while it sees progress to make.
+- Each level takes more cells than the one below it, on three leaves, and in slow/levels.sh on forty.
+
+### What you type and see
+This is proved:
 - Apart from `undo`, a typed line changes the game only if it's read as a move that's allowed, and
   then plays that move. `try` and `hint` play nothing, no line changes a level, and only `quit`
   quits.
+
+These are only tested, as is all that's printed:
+- Commands and options are read as they should be.
+- The drawn leaf shows the game's cells, edges and ants, and an ant comes back in the round that was
+  promised. Both are read back at every turn of random games.
+- The closing map, the parade, the steals, `try` and color agree with random games too.
+- On random scraps of leaf, `try` and `hint` foretell the end of the game, and its result, for just
+  the moves that bring it.
+- The other messages match their examples.
+
+### Undo and records
+These are proved:
 - `undo` takes back Red's last turn that didn't pass by itself, and just the turns since. If there's
   none, it changes nothing.
 - Whether it was played, taken back or read from a record, a game is just what its remaining moves
   give on its leaf, steals included, and each of those moves was allowed. So no record brings about
-  a position that the rules don't allow. Reading the right leaf, level and moves from the file is
-  only tested.
+  a position that the rules don't allow.
+
+These are only tested:
+- The right leaf, level and moves are read from a file. In random games with undos, a record reads
+  back as the game that wrote it. Edited and bad records have examples.
+- A replay prints what was watched.
+- In a few examples, the computer answers the same way after an undo or a resume.
+
+### Saving
+These are proved:
 - A save writes all of a file or none of it, and only under a free name or in place of the kept file.
 - A save succeeds only once it has written the game's record to the file that it was given, or found
-  it there, and that's then the kept file. Finding the file from a typed name is only tested.
+  it there, and that's then the kept file.
 - A save that fails leaves the same file kept, unless it reports that file as changed, and then none
-  is kept. That a changed file does get reported is only tested.
+  is kept.
 - The game looks at the kept file before replacing it, and goes ahead only if it's missing or holds
-  what the game remembers. That it remembers just what it last read or wrote there is only tested.
-- You never move for Black. Unless you're watching, the computer takes Red's turn only while both
-  your ants are away.
-- Growing a leaf, playing the computer's turn and answering any line but `save` always finish. A save
-  may wait for as long as another game is saving to the same file.
+  what the game remembers.
+
+These are only tested:
+- A typed name leads to the right file, whatever bytes, quotes or `~` it has. A link to the kept
+  file is told from other links, even if their files are missing. Links and pipes are also tried on
+  a real disk, in test/keep.sh.
+- The kept file is up to date, and is whole after a kill, a power cut or a failing disk, which are
+  simulated. A watched game is killed at each file operation of its first and last few turns, and
+  its file lacks at most the last turn that was shown.
+- The game remembers just what it last read or wrote in the kept file.
+- A changed file is reported once and left alone, and the game's own failed write isn't taken for a
+  change. Of two games on one file, neither loses a turn without saying so.
+
+### Crashes and waits
+These are proved:
+- Growing a leaf, playing the computer's turn and answering any line but `save` always finish.
 - The program never panics. That leaves out running out of memory, or of stack in the computer's
   search, which is four turns deep at most.
 
@@ -223,32 +288,9 @@ These hold for every leaf and every move.
   anything is put into words or drawn. They don't say that `main` goes on asking until the game
   ends, or what it saves and when.
 - Apart from `hasty`'s cuts, a computer that always rested would satisfy them.
-- They trust Stet's file library to write a file whole, and to check the kept file once more just
-  before replacing it. A change that another program makes in the instant after that check can
-  still be lost. Two copies of this game take turns, so they can't do that to each other.
-
-## What's only tested
-- All that's printed. In random games, the drawn leaf is read back at every turn and compared with
-  the game's cells, edges and ants, and each round that's promised with the one in which the ant
-  really comes back. The closing map, the parade, the steals, `try` and color are compared with
-  random games too. On random scraps of leaf, `try` and `hint` foretell the end of the game, and its
-  result, for just the moves that bring it. The other messages have examples.
-- That a record reads back as the game that wrote it, in random games with undos, and that a replay
-  prints what was watched. Edited and bad records have examples, as does the computer's answering
-  the same way after an undo or a resume.
-- That the kept file is up to date, and is whole after a kill, a power cut or a failing disk, which
-  are simulated. A watched game is killed at each file operation of its first and last few turns,
-  and its file lacks at most the last turn that was shown.
-- That a typed name leads to the right file, whatever bytes, quotes or `~` it has, and that a link
-  to the kept file is told from other links, even if their files are missing. Links and pipes are
-  also tried on a real disk, in test/keep.sh.
-- That a changed file is reported once and left alone, that the game's own failed write isn't taken
-  for a change, and that of two games on one file, neither loses a turn without saying so.
-- Who gets the other odd cells, for every set of riders, every biter and every size up to 17.
-- That the computer considers every move and takes steals, that each side plays at its chosen level,
-  and that a hint is the hard level's move. In random games, it counts on just the walks that the
-  rules allow, and the normal level doesn't wait while it sees progress to make.
-- That each level takes more cells than the one below it, on three leaves, and in slow/levels.sh on
-  forty.
-- The shape and veins of a grown leaf, that a seed repeats its game, reading commands and options,
-  and naming the winner.
+- They don't say that a save finishes. It may wait for as long as another game is saving to the same
+  file.
+- They trust Stet's file library to write a file whole, to tell whether two names lead to one file,
+  and to check the kept file once more just before replacing it. A change that another program makes
+  in the instant after that check can still be lost. Two copies of this game take turns, so they
+  can't do that to each other.
