@@ -9,7 +9,7 @@ pub type Level = hasty | easy | normal | hard
 pub fn choose(game: Game, level: Level) -> Move {
   require not game.is_over()
   claim terminates
-  claim never panics except ["deep recursion"]  // It's only as deep as the level's `depth`.
+  claim never panics except ["deep recursion"]  // The search is only as deep as its skill says.
   claim game.refusal(result) is none
 
   // None of the mover's ants falls. Resting is harmless, so there's always such a move.
